@@ -1,0 +1,109 @@
+// The syntax of a settings file: the plain assignments of a makefile, and nothing else.
+
+pub const file_name = "rules.mk"
+
+pub table Operator | symbol: Str {
+  set              | "="
+  append           | "+="
+  set_if_unset     | "?="
+}
+
+// One assignment. `words` is the value split at each single space, so joining them gives the value
+// back exactly, and appending to a list is the same as appending its words.
+pub data Rule { key: Text, operator: Operator, words: List<Text> }
+
+// Where a rule is written. It covers several lines if they're joined by backslashes.
+pub data Place { first_line: Int, last_line: Int, comment: Text }
+
+// The fields are read-only so that the rules can only come from parsing the text.
+pub type RulesFile {
+  pub readonly text: Text,
+  pub readonly rules: List<Rule>,
+  pub readonly places: List<Place>,
+} where rules.size == places.size
+
+pub table Fault      | message: Str {
+  not_assignment     | "isn't a plain assignment"
+  refers_to_variable | "has a $, so its value depends on the build"
+  stray_backslash    | "has a backslash that doesn't join two lines"
+}
+
+pub data SyntaxError { line: Int, fault: Fault }
+
+const key_characters = ascii_set_where(c => c is 'A'..='Z' | 'a'..='z' | '0'..='9' | '_')
+
+pub fn RulesFile.empty() -> RulesFile { RulesFile { text: "", rules: [], places: [] } }
+
+// Fails at the first line that isn't understood. Skipping it wouldn't be safe, since a condition or
+// an include may read or change any setting.
+pub fn RulesFile.parse(text: Str) -> RulesFile {
+  var rules = List<Rule>(), places = List<Place>(), joined = "", first_line = 1
+  lines = text.lines()
+  for index, line in lines {
+    last_line = index + 1
+    if line.strip_suffix("\\") is some(start) {
+      if start.ends_with("\\") or last_line == lines.size {
+        fail SyntaxError { line: last_line, fault: :stray_backslash }
+      }
+
+      join_line(edit joined, start)
+      continue
+    }
+
+    join_line(edit joined, line)
+    (code, comment) = joined.cut('#')
+    if not code.is_blank() {
+      rules.push(parse_rule(code.trim()) catch fault {
+        fail SyntaxError { line: first_line, fault }
+      })
+
+      places.push(Place { first_line, last_line, comment: (comment else "").trim() })
+    }
+
+    joined.clear()
+    first_line = last_line + 1
+  }
+
+  RulesFile { text, rules, places }
+}
+
+// As in make, a backslash and all the blank space around it become one space.
+fn join_line(edit joined: Text, line: Str) {
+  if line.is_blank() { return }
+  if not joined.is_empty() { joined.push(' ') }
+  joined.add(line.trim())
+}
+
+fn parse_rule(code: Str) -> Rule {
+  key_end = code.skip(0, key_characters)
+  (symbol, some(rest)) = code[key_end..].trim_start().cut('=') else fail Fault.not_assignment
+  if key_end == 0 { fail Fault.not_assignment }
+
+  operator: Operator = match symbol {
+    "" | ":" => :set  // These differ only in when they expand a $, and no rule has one.
+    "+" => :append
+    "?" => :set_if_unset
+    else => fail Fault.not_assignment
+  }
+
+  value = rest.trim()
+  if value.contains("$") { fail Fault.refers_to_variable }
+
+  // It would escape the # of a comment, or swallow the next line once the rule was moved.
+  if value.ends_with("\\") { fail Fault.stray_backslash }
+
+  var words = List<Text>()
+  if not value.is_empty() {
+    for word in value.split(' ') { words.push(word) }
+  }
+
+  Rule { key: code[..key_end], operator, words }
+}
+
+pub fn Rule.text(self) -> Text {
+  if @words.is_empty() { return "{@key} {@operator.symbol}" }
+  "{@key} {@operator.symbol} {@words.join(" ")}"
+}
+
+// Counts every line, even a blank one, a comment or a last one that has no line break.
+pub fn RulesFile.line_count(self) -> Size { @text.lines().size }

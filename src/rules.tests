@@ -1,0 +1,66 @@
+fn rules_of(text: Str) -> List<Text> { RulesFile.parse(text).rules.map(rule => rule.text()) }
+
+test "each operator is read, however it's spaced" {
+  expect rules_of("A=1\n B := 2 \n\tC\t+=\t3 4\nD ?=\nE = -DX=1")
+    == ["A = 1", "B = 2", "C += 3 4", "D ?=", "E = -DX=1"]
+}
+
+test "the space inside a value is kept" {
+  expect rules_of("NAME = \"a  b\"\n") == ["NAME = \"a  b\""]
+}
+
+test "comments, blank lines and CR LF aren't part of any value" {
+  file = RulesFile.parse("# top\r\n\r\nA = 1  # why $ #\r\nB = 2\r\n")
+  expect file.rules.map(rule => rule.text()) == ["A = 1", "B = 2"]
+  expect file.places == [
+    Place { first_line: 3, last_line: 3, comment: "why $ #" },
+    Place { first_line: 4, last_line: 4, comment: "" },
+  ]
+}
+
+test "a backslash joins lines, even in a comment" {
+  file = RulesFile.parse("SRC += a.c \\\n\\\n    b.c\n# off \\\nA = 1\n")
+  expect file.rules.map(rule => rule.text()) == ["SRC += a.c b.c"]
+  expect file.places == [Place { first_line: 1, last_line: 3, comment: "" }]
+}
+
+test "what isn't a plain assignment is refused" {
+  line =
+    each("ifeq (a,b)", "include x.mk", "export A = 1", "A != date", "all: A=1", "= 1", "A + = 1")
+  expect RulesFile.parse("A = 1\n{line}\n") fails SyntaxError { line: 2, fault: :not_assignment }
+}
+
+test "a value that depends on the build is refused" {
+  expect RulesFile.parse("A = $(B)") fails SyntaxError { line: 1, fault: :refers_to_variable }
+}
+
+test "a backslash that would change meaning if lines moved is refused" {
+  text = each("A = 1 \\\n", "A = 1\\\\\nB = 2\n", "A = 1\\#2\n", "A = 1\\ \nB = 2\n")
+  expect RulesFile.parse(text) fails SyntaxError { line: 1, fault: :stray_backslash }
+}
+
+test "every line counts" {
+  expect RulesFile.empty().line_count() == 0
+  expect RulesFile.parse("# a\n\nA = 1\n").line_count() == 3
+  expect RulesFile.parse("A = 1 \\\n 2").line_count() == 2
+}
+
+table Piece | text: Str {
+  start     | "A = "
+  append    | "B+="
+  word      | "é"
+  space     | " "
+  tab       | "\t"
+  backslash | "\\"
+  hash      | "#"
+  cr        | "\r"
+  lf        | "\n"
+}
+
+test "any rule that's read can be written on a line, and reads back the same" (
+  pieces: List<Piece>,
+) {
+  file = RulesFile.parse("A =" + pieces.map(piece => piece.text).join("")) catch _ { return }
+  written = file.rules.map(rule => "{rule.text()}\n").join("")
+  expect RulesFile.parse(written).rules == file.rules
+}
