@@ -1,0 +1,75 @@
+// What a board's rules add up to.
+import ./rules { Operator, Rule }
+
+// `operator` is that of the rule that began the value. It matters because the build may give a key
+// a value before any file does: `+=` then extends that value, `?=` keeps it, and `=` replaces it.
+// `sources` has the positions of the rules that supplied the words.
+pub data Setting { operator: Operator, words: List<Text>, sources: List<Size> }
+
+pub spec data Value { operator: Operator, words: List<Text> }
+
+// The definition of a key's final value, given the rules from the top of the tree downward.
+pub spec fn final_value(rules: [Rule], key: Text) -> Value? {
+  last = rules.last() else return none
+  inherited = final_value(rules[..rules.size - 1], key)
+  if last.key != key { return inherited }
+  above = inherited else return Value { operator: last.operator, words: last.words }
+  match last.operator {
+    :set => Value { operator: :set, words: last.words }
+    :append => Value { operator: above.operator, words: above.words + last.words }
+    :set_if_unset => above
+  }
+}
+
+pub spec fn value_in(settings: Map<Text, Setting>, key: Text) -> Value? {
+  setting = settings.get(key) else return none
+  Value { operator: setting.operator, words: setting.words }
+}
+
+// The positions of the rules that a key's final value is made of.
+pub spec fn sources_of(rules: [Rule], key: Text) -> [Int] {
+  claim every at in result { 0 <= at < rules.size and rules[at].key == key }
+  claim result.is_empty() == (final_value(rules, key) is none)
+
+  last = rules.last() else return []
+  inherited = sources_of(rules[..rules.size - 1], key)
+  if last.key != key { return inherited }
+  match last.operator {
+    :set => [rules.size - 1]
+    :append => inherited + [rules.size - 1]
+    :set_if_unset => if inherited.is_empty() { [rules.size - 1] } else { inherited }
+  }
+}
+
+// Works out every setting in one pass.
+pub fn resolve(rules: [Rule]) -> Map<Text, Setting> {
+  claim every key: Text { value_in(result, key) == final_value(rules, key) }
+  claim every key, setting in result { setting.sources == sources_of(rules, key) }
+
+  var settings = Map<Text, Setting>()
+  for at, rule in rules {
+    invariant every key: Text { value_in(settings, key) == final_value(rules[..at], key) }
+    invariant every key, setting in settings { setting.sources == sources_of(rules[..at], key) }
+
+    if rule.operator is :set or not settings.has(rule.key) {
+      settings[rule.key] = Setting { operator: rule.operator, words: rule.words, sources: [at] }
+    } else if rule.operator is :append {
+      edit setting = settings[rule.key]
+      setting.words.extend(rule.words)
+      setting.sources.push(at)
+    }
+  }
+
+  settings
+}
+
+// Nothing in a value is invented, lost or out of order: it's exactly what the named lines say.
+pub proof fn sources_explain_the_value(rules: [Rule], key: Text) {
+  claim if final_value(rules, key) is some(value) {
+    value.words == sources_of(rules, key).flat_map(at => words_at(rules, at))
+  }
+}
+
+spec fn words_at(rules: [Rule], at: Int) -> [Text] {
+  if 0 <= at < rules.size { rules[at].words } else { [] }
+}
