@@ -1,0 +1,81 @@
+// These tests run the real main on a simulated machine.
+import server/scenarios { CommandResult, run_command, write_file }
+
+fn with_acme(scene: fn()) {
+  scenarios.run(main, autostart: false, () => {
+    write_file("kb/acme/rules.mk", "MCU = avr\nSRC += acme.c\n")
+    write_file("kb/acme/pad/keyboard.json", "")
+    write_file("kb/acme/pad/v2/rules.mk", "# Revision 2\nSRC += led.c\nMCU = arm\n")
+    write_file("kb/acme/pad2/rules.mk", "")
+    write_file("kb/acme/docs/readme.md", "")
+    scene()
+  })
+}
+
+const pad2 = "acme/pad2\n  MCU = avr  (acme/rules.mk:1)\n  SRC += acme.c  (acme/rules.mk:2)\n"
+
+test "show lists each board's settings, and where they came from" with scenarios {
+  with_acme(() => {
+    stdout = """
+      acme/pad
+        MCU = avr  (acme/rules.mk:1)
+        SRC += acme.c  (acme/rules.mk:2)
+
+      acme/pad/v2
+        MCU = arm  (acme/pad/v2/rules.mk:3)
+        SRC += acme.c led.c
+            SRC += acme.c  (acme/rules.mk:2)
+            SRC += led.c  (acme/pad/v2/rules.mk:2)
+
+      {pad2}
+      """
+    expect run_command("show kb") == CommandResult { stdout }
+  })
+}
+
+test "show can be asked for a board, or for all that's below a folder" with scenarios {
+  with_acme(() => {
+    expect run_command("show kb acme/pad2") == CommandResult { stdout: pad2 }
+    expect run_command("show kb acme/") == run_command("show kb")
+    expect not run_command("show kb acme/pad").stdout.contains("pad2")
+    expect run_command("show kb acme/pad2 acme/docs")
+      == CommandResult { exit_code: 2, stderr: "settings-tree: no board was found at acme/docs\n" }
+  })
+}
+
+test "the top folder may be a board itself" with scenarios {
+  with_acme(() => {
+    expect run_command("show kb/acme/pad/v2").stdout
+      == ".\n  MCU = arm  (rules.mk:3)\n  SRC += led.c  (rules.mk:2)\n"
+  })
+}
+
+test "a board below a file that can't be read isn't guessed at" with scenarios {
+  with_acme(() => {
+    write_file("kb/acme/pad/rules.mk", "ifdef X\n")
+    unknown = "  unknown: a settings file can't be read\n"
+    expect run_command("show kb") == CommandResult {
+      exit_code: 1,
+      stdout: "acme/pad\n{unknown}\nacme/pad/v2\n{unknown}\n{pad2}",
+      stderr: "settings-tree: can't read acme/pad/rules.mk: line 1 isn't a plain assignment\n",
+    }
+  })
+}
+
+test "names and values can't steer the terminal" with scenarios {
+  with_acme(() => {
+    write_file("odd/a\nb/rules.mk", "A = \u{1b}[2J\n")
+    expect run_command("show odd").stdout == "a�b\n  A = �[2J  (a�b/rules.mk:1)\n"
+  })
+}
+
+test "a tree that isn't there, or a wrong command, exits with 2" with scenarios {
+  with_acme(() => {
+    expect run_command("show nowhere") == CommandResult {
+      exit_code: 2,
+      stderr: "settings-tree: \"nowhere\": no such file or folder\n",
+    }
+
+    expect run_command("tidy kb").exit_code == 2
+  })
+}
