@@ -9,6 +9,7 @@ pub type FolderId = Size
 
 pub const top: FolderId = 0
 
+// A subfolder, or an alias: a symbolic link to a folder that may be anywhere in the tree.
 pub data Child { name: Text, folder: FolderId }
 
 // Paths are relative to the top folder, whose own path is empty.
@@ -19,6 +20,8 @@ pub data Folder {
   file: RulesFile = RulesFile.empty(),
   file_state: FileState = :absent,
   has_marker: Bool = false,
+  // The file has another name too, through a link or a mount, so an edit would show up elsewhere.
+  is_shared: Bool = false,
   children: List<Child> = [],
   problems: List<Problem> = [],
 }
@@ -34,11 +37,30 @@ pub fn Folder.file_path(self) -> Text { join(@path, rules.file_name) }
 // A keymap's rules.mk goes on top of a finished board, so it isn't a level of the tree.
 fn is_skipped(name: Str) -> Bool { name.starts_with(".") or name == "keymaps" }
 
-type Scan { root: io.Folder, folders: List<Folder> }
+// A device and an inode, which are the same by whatever name a file or folder is reached.
+type Identity = (Int, Int)
 
-// Returns every folder, each after the one that holds it. Fails only if the top can't be listed.
-pub fn scan(path: Path) -> List<Folder> {
-  var scan = Scan { root: io.Folder.open_to_read(path), folders: [Folder { path: "" }] }
+fn identity(stat: io.Stat) -> Identity { (stat.device, stat.inode) }
+
+data Link { folder: FolderId, name: Text }
+
+type Scan {
+  top_path: Path,
+  root: io.Folder,
+  folders: List<Folder>,
+  // For a folder, its own id. For a settings file, the first folder in which it was seen.
+  owners: Map<Identity, FolderId> = Map(),
+  links: List<Link> = [],
+}
+
+type LinkFault = leaves_tree
+
+// Returns every folder once, after the one that holds it. Fails only if the top can't be listed.
+pub fn scan(top_path: Path) -> List<Folder> {
+  root = io.Folder.open_to_read(top_path)
+  top_stat = root.stat() else fail root.error("", :missing)
+  var scan = Scan { top_path, root, folders: [Folder { path: "" }] }
+  scan.record_owner(top, top_stat)
   scan.read_folder(top)
 
   var next = top + 1
@@ -46,6 +68,9 @@ pub fn scan(path: Path) -> List<Folder> {
     scan.read_folder(next) catch e { scan.note(next, scan.folders[next].path, "{e.reason}") }
     next += 1
   }
+
+  // These come last, since a link may lead to a folder that's found later.
+  for link in copy scan.links { scan.follow(link) }
 
   take scan.folders
 }
@@ -56,22 +81,27 @@ fn Scan.read_folder(edit self, id: FolderId) {
 
     path = join(@folders[id].path, entry.name)
     if entry.name == rules.file_name {
-      @read_file(id, path)
+      @read_file(id, entry.stat)
     } else if entry.name == board_marker {
       @folders[id].has_marker = true
+    } else if entry.stat.kind is :link {
+      @links.push(Link { folder: id, name: entry.name })
     } else if entry.stat.kind is :folder {
       child = Child { name: entry.name, folder: @folders.size }
       @folders[id].children.push(child)
       @folders.push(Folder { path })
+      @record_owner(child.folder, entry.stat)
     }
   }
 }
 
-fn Scan.read_file(edit self, id: FolderId, path: Str) {
+fn Scan.read_file(edit self, id: FolderId, stat: io.Stat) {
+  path = @folders[id].file_path()
   @folders[id].file_state = :unreadable
-  file = RulesFile.parse(@root.read_text(path)) catch e {
+  file = RulesFile.parse(@read_text(id, path, stat)) catch e {
     reason = match e {
       io.Error(error) => "{error.reason}"
+      LinkFault(_) => "it leads out of the tree"
       SyntaxError(error) => "line {error.line} {error.fault.message}"
     }
 
@@ -80,6 +110,51 @@ fn Scan.read_file(edit self, id: FolderId, path: Str) {
 
   @folders[id].file = file
   @folders[id].file_state = :parsed
+}
+
+// Contents are only ever read through `root`, which follows no link. So a planted link can't make
+// the survey print a file from outside the tree.
+fn Scan.read_text(edit self, id: FolderId, path: Str, stat: io.Stat) -> Text {
+  if stat.kind is not :link {
+    if stat.kind is :file { @record_owner(id, stat) }
+    return @root.read_text(path)
+  }
+
+  @folders[id].is_shared = true
+  top_prefix = "{io.real_path(@top_path).trim_suffix("/")}/"
+  absolute = io.real_path(@through_links(path))
+  target = absolute.strip_prefix(top_prefix) else fail LinkFault.leaves_tree
+  text = @root.read_text(target)
+  target_stat = @root.stat(target) else fail @root.error(target, :missing)
+  @record_owner(id, target_stat)
+  text
+}
+
+fn Scan.follow(edit self, link: Link) {
+  path = join(@folders[link.folder].path, link.name)
+  found = io.stat(@through_links(path)) catch e { return @note(link.folder, path, "{e.reason}") }
+  target = found else return @note(link.folder, path, "it leads to nothing")
+  if target.kind is not :folder { return }
+
+  folder = @owners.get(identity(target))
+    else return @note(link.folder, path, "it leads to a folder that isn't surveyed")
+  @folders[link.folder].children.push(Child { name: link.name, folder })
+}
+
+// Only for asking the kernel where a link ends up. It may leave the tree and come back, as
+// ../../keyboards/acme does, and an alias that was missed could have its board changed.
+fn Scan.through_links(self, path: Str) -> Path {
+  below = @top_path.inside(path) else panic("a path is made of names from listings")
+  below.any_links()
+}
+
+fn Scan.record_owner(edit self, id: FolderId, stat: io.Stat) {
+  if @owners.get(identity(stat)) is some(first) {
+    @folders[first].is_shared = true
+    @folders[id].is_shared = true
+  } else {
+    @owners[identity(stat)] = id
+  }
 }
 
 fn Scan.note(edit self, id: FolderId, path: Str, reason: Str) {

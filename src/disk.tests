@@ -61,3 +61,48 @@ test "a folder that can be listed but not entered isn't taken for an empty one" 
 test "a missing top folder is a failure" {
   expect scan("kb") fails io.Error { reason: :missing, .. }
 }
+
+fn link(path: Path, target: Path) { file_details.make_symlink(target, path) }
+
+test "an alias leads to the same folder however its target is spelled" {
+  write("a/readme.md", "")
+  write("b/pad/rules.mk", "")
+  link("kb/a/old", each("../b/pad", "/here/kb/b/pad", "../../kb/b/pad/", "../c/pad"))
+  link("kb/c", "b")
+  folders = scan("kb")
+  expect folders[1].children == [Child { name: "old", folder: 3 }]
+  expect folders[3].path == "b/pad" and problems() == []
+}
+
+test "a link that can't be followed is a problem, and one to a plain file isn't" {
+  write("a/keymaps/rules.mk", "")
+  Fs.write_file("outside/secret", "PASSWORD = 1\n")
+  link("kb/a/dangling", "nothing")
+  link("kb/a/license", "../../outside/secret")
+  link("kb/a/maps", "keymaps")
+  link("kb/a/out", "../../outside")
+  link("kb/a/rules.mk", "../../outside/secret")
+  link("kb/a/self", "self")
+  expect problems() == [
+    "a/rules.mk: it leads out of the tree",
+    "a/dangling: it leads to nothing",
+    "a/maps: it leads to a folder that isn't surveyed",
+    "a/out: it leads to a folder that isn't surveyed",
+    "a/self: the path or the operation is invalid",
+  ]
+}
+
+test "a file with two names is read by both, and both are marked as shared" (is_hard: Bool) {
+  write("a/keyboard.json", "")
+  write("b/rules.mk", "A = 1\n")
+  write("c/rules.mk", "A = 1\n")
+  if is_hard {
+    file_details.make_hard_link("kb/b/rules.mk", "kb/a/rules.mk")
+  } else {
+    link("kb/a/rules.mk", "../b/rules.mk")
+  }
+
+  folders = scan("kb")
+  expect folders[1].file.text == "A = 1\n"
+  expect folders.map(folder => folder.is_shared) == [false, true, true, false]
+}

@@ -19,13 +19,19 @@ pub fn show(tree: Tree, wanted: [Text]) -> Text {
   for board in tree.unknown_boards {
     if is_selected(board.name, wanted) {
       sections.push(
-        (board.name, line(board.name) + line("  unknown: a settings file can't be read"))
+        (board.name, line(heading(tree, board)) + line("  unknown: a settings file can't be read"))
       )
     }
   }
 
   sections.sort()
   sections.map(((_, text)) => text).join("\n")
+}
+
+fn heading(tree: Tree, board: Board) -> Text {
+  real_path = tree.folders[board.chain[board.chain.size - 1]].path
+  is_alias = board.chain.size > 1 and real_path != board.name
+  if is_alias { "{board.name} (alias of {real_path})" } else { board.name }
 }
 
 fn describe(tree: Tree, files: [RulesFile], board: Board) -> Text {
@@ -36,7 +42,7 @@ fn describe(tree: Tree, files: [RulesFile], board: Board) -> Text {
   })
 
   final = settings.resolve(rules)
-  var text = line(board.name)
+  var text = line(heading(tree, board))
   for key in final.keys().sorted() {
     setting = final[key]
     whole = Rule { key, operator: setting.operator, words: setting.words }.text()

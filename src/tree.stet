@@ -2,7 +2,8 @@
 import ./disk { Folder, FolderId, Problem }
 import ./rules { Rule, RulesFile }
 
-// The folders on a path, from the top downward.
+// The folders on a path, from the top downward. An alias stands for the folder that it leads to,
+// and no folder appears twice.
 pub type Chain = List<FolderId>
 
 pub data Board { name: Text, chain: Chain }
@@ -30,6 +31,12 @@ fn Tree.visit(edit self, name: Str, edit chain: Chain) -> Bool {
 
   var has_board_below = false
   for child in copy @folders[id].children {
+    if chain.has(child.folder) {
+      path = disk.join(@folders[id].path, child.name)
+      @unread.push(Unread { problem: Problem { path, reason: "it's part of a loop" }, chain })
+      continue
+    }
+
     chain.push(child.folder)
     if @visit(disk.join(name, child.name), edit chain) { has_board_below = true }
     _ = chain.pop()
