@@ -62,8 +62,16 @@ fn is_buildable(folder: Folder, has_board_below: Bool) -> Bool {
 pub fn Tree.files(self) -> List<RulesFile> { @folders.map(folder => folder.file) }
 
 // The rules that a build reads, in the order that it reads them.
+pub spec fn read_along(files: [RulesFile], chain: [FolderId]) -> [Rule] {
+  chain.flat_map(id => if id < files.size { files[id].rules } else { [] })
+}
+
 pub fn rules_along(files: [RulesFile], chain: [FolderId]) -> List<Rule> {
-  chain.flat_map(id => files[id].rules)
+  claim result == read_along(files, chain)
+
+  var rules = List<Rule>()
+  for id in chain { rules.extend(files[id].rules) }
+  rules
 }
 
 // Several paths may lead to the same problem, which is listed once.

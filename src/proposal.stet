@@ -1,0 +1,99 @@
+// The promises that a proposal keeps. Whatever plans the changes has to get them past `check`, and
+// only a Proposal is ever printed.
+import ./disk { FolderId }
+import ./rules { RulesFile }
+import ./settings { Setting, final_value, value_in }
+import ./tree { Tree, read_along, rules_along }
+
+// `before` and `after` have each folder's settings file, by FolderId.
+pub type Proposal {
+  pub readonly tree: Tree,
+  pub readonly before: List<RulesFile>,
+  pub readonly after: List<RulesFile>,
+}
+  claim @before == @tree.folders.map(folder => folder.file) and @after.size == @before.size
+
+  // Every board has the settings that it had, with its lists in the same order.
+  claim every board in @tree.boards { has_same_settings(@before, @after, board.chain) }
+
+  // No file changes above a branch that couldn't be read, or for a board whose settings are
+  // unknown.
+  claim every branch in @tree.unread { is_untouched(@before, @after, branch.chain) }
+  claim every board in @tree.unknown_boards { is_untouched(@before, @after, board.chain) }
+
+  // A file that has another name doesn't change, since the edit would land in two places.
+  claim every id, folder in @tree.folders {
+    if folder.is_shared { @after[id] == @before[id] }
+  }
+
+  // The tree gets no longer.
+  claim @after.sum(file => file.line_count()) <= @before.sum(file => file.line_count())
+
+pub spec fn has_same_settings(before: [RulesFile], after: [RulesFile], chain: [FolderId]) -> Bool {
+  every key: Text {
+    final_value(read_along(after, chain), key) == final_value(read_along(before, chain), key)
+  }
+}
+
+pub spec fn is_untouched(before: [RulesFile], after: [RulesFile], chain: [FolderId]) -> Bool {
+  every id in chain { after.get(id) == before.get(id) }
+}
+
+pub table Breach  | message: LogLine {
+  changes_a_board | "it would change a board's settings"
+  touches_unread  | "it would edit a file above or in a branch that couldn't be read"
+  touches_shared  | "it would edit a file that has two names"
+  adds_lines      | "it would make the tree longer"
+}
+
+pub fn Proposal.check(take tree: Tree, take after: List<RulesFile>) -> Proposal {
+  require after.size == tree.folders.size
+  claim if succeeds { result.tree == old tree and result.after == old after }
+
+  before = tree.files()
+  if not tree.boards.all(board => keeps_settings(before, after, board.chain)) {
+    fail Breach.changes_a_board
+  }
+
+  if not tree.unread.all(branch => keeps_files(before, after, branch.chain))
+      or not tree.unknown_boards.all(board => keeps_files(before, after, board.chain)) {
+    fail Breach.touches_unread
+  }
+
+  for id, folder in tree.folders {
+    if folder.is_shared and after[id] != before[id] { fail Breach.touches_shared }
+  }
+
+  if line_count(after) > line_count(before) { fail Breach.adds_lines }
+
+  Proposal { tree, before, after }
+}
+
+pub fn line_count(files: [RulesFile]) -> Int { files.sum(file => file.line_count()) }
+
+fn keeps_files(before: [RulesFile], after: [RulesFile], chain: [FolderId]) -> Bool {
+  claim result == is_untouched(before, after, chain)
+
+  chain.all(id => after.get(id) == before.get(id))
+}
+
+fn keeps_settings(before: [RulesFile], after: [RulesFile], chain: [FolderId]) -> Bool {
+  claim if result { has_same_settings(before, after, chain) }
+
+  had = settings.resolve(rules_along(before, chain))
+  has = settings.resolve(rules_along(after, chain))
+  includes(had, has) and includes(has, had)
+}
+
+fn includes(whole: Map<Text, Setting>, part: Map<Text, Setting>) -> Bool {
+  claim if result {
+    every key: Text {
+      if part.has(key) { value_in(whole, key) == value_in(part, key) }
+    }
+  }
+
+  part.all((key, setting) => {
+    other = whole.get(key) else return false
+    other.operator == setting.operator and other.words == setting.words
+  })
+}
