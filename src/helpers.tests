@@ -1,5 +1,6 @@
 // Builds trees for tests, without a disk.
 import ./disk { Child, Folder, FolderId, Problem }
+import ./plan { plan }
 import ./rules { RulesFile }
 import ./tree { Tree }
 
@@ -53,4 +54,15 @@ fn folder_at(edit folders: List<Folder>, path: Str) -> FolderId {
   folders[parent].children.push(child)
   folders.push(Folder { path })
   child.folder
+}
+
+// Plans a tree, and returns the new text of each file that changes, by its folder's path.
+pub fn changes(entries: [(Str, Str)]) -> List<(Text, Text)> {
+  proposal = plan(tree_of(entries)).proposal
+  var changed = List<(Text, Text)>()
+  for id, file in proposal.after {
+    if file != proposal.before[id] { changed.push((proposal.tree.folders[id].path, file.text)) }
+  }
+
+  changed.sorted()
 }

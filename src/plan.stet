@@ -1,0 +1,41 @@
+// Plans a shorter tree. Nothing here is trusted: the edited text is parsed again, and checked.
+import ./draft { Draft, drafts_of }
+import ./edits { Edit, edits_of, rewrite }
+import ./layout { Layout }
+import ./proposal { Proposal }
+import ./redundant { drop_redundant }
+import ./rules { RulesFile }
+import ./tree { Tree }
+
+// The edits are in the order of their keys, and the proposal is what they add up to.
+pub data Plan { edits: List<Edit>, proposal: Proposal }
+
+pub fn plan(take tree: Tree) -> Plan {
+  layout = Layout.new(tree)
+  var files = tree.files(), drafts = drafts_of(files), edits = List<Edit>()
+  for edit draft in drafts {
+    shorten(edit draft, layout)
+    edits.append(edits_of(draft, files))
+  }
+
+  for folder, own_edits in edits.group_by(change => change.folder) {
+    files[folder] = RulesFile.parse(rewrite(files[folder].text, own_edits)) catch _ {
+      panic("the planner wrote a file that can't be parsed")
+    }
+  }
+
+  proposal = Proposal.check(tree, files) catch breach {
+    panic("the planner made a proposal that was refused, since {breach.message}")
+  }
+
+  Plan { edits, proposal }
+}
+
+// One gain can make way for another, so this goes on until a round gains nothing.
+fn shorten(edit draft: Draft, layout: Layout) {
+  loop {
+    before = draft.line_count()
+    drop_redundant(edit draft, layout)
+    if draft.line_count() == before { return }
+  }
+}
