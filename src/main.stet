@@ -1,12 +1,15 @@
 import cli
 import io
 import ./disk
+import ./patch { patch }
+import ./plan { plan }
 import ./show
 import ./tree { Tree }
 
 // Surveys the rules.mk files in a tree of keyboard folders. It changes nothing.
 type Command =
   | show(dir: cli.File, boards: List<Text>)  // print final settings, and where each came from
+  | patch(dir: cli.File)  // print the proposal as a patch, to apply in DIR with patch -p1
 
 Command is cli.Cli
 
@@ -27,12 +30,16 @@ fn output_of(command: Command, tree: Tree) -> List<u8> {
 
       show.show(tree, wanted).into_bytes()
     }
+    :patch(_) => patch(plan(tree).proposal)
   }
 }
 
 fn main() -> u8 {
   command = cli.read<Command>("settings-tree") catch e { return cli.report(e) }
-  :show(dir, _) = command
+  dir = match command {
+    :show(named, _) | :patch(named) => named
+  }
+
   folders = disk.scan(dir.path()) catch e { return io.report(cannot_start, "settings-tree: {e}") }
   tree = Tree.new(folders)
   for problem in tree.problems() {

@@ -79,3 +79,21 @@ test "a tree that isn't there, or a wrong command, exits with 2" with scenarios 
     expect run_command("tidy kb").exit_code == 2
   })
 }
+
+test "patch prints the proposal as a diff, and nothing if there's nothing to gain" with scenarios {
+  with_acme(() => {
+    expect run_command("patch kb") == CommandResult {}
+
+    write_file("kb/acme/pad2/rules.mk", "# Pad 2\nMCU = avr")
+    stdout = """
+      --- a/acme/pad2/rules.mk
+      +++ b/acme/pad2/rules.mk
+      @@ -1,2 +1 @@
+       # Pad 2
+      -MCU = avr
+      \\ No newline at end of file
+
+      """
+    expect run_command("patch kb") == CommandResult { stdout }
+  })
+}
