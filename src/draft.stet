@@ -56,6 +56,13 @@ pub fn Draft.recipe(self, folders: [FolderId], inherited: [RuleId] = []) -> Reci
   recipe
 }
 
+// Whether the planned lines in these folders make the inherited value irrelevant.
+pub fn Draft.replaces_value(self, folders: [FolderId]) -> Bool {
+  folders.any(folder => {
+    @planned.get(folder) is some(lines) and lines.any(id => @rules[id].operator is :set)
+  })
+}
+
 // Different recipes can give the same value, as `A = x y` does and `A = x` with `A += y`.
 pub fn Draft.is_same_value(self, a: [RuleId], b: [RuleId]) -> Bool {
   if a.is_empty() or b.is_empty() { return a.size == b.size }

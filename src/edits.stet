@@ -3,7 +3,7 @@ import ./disk { FolderId }
 import ./draft { Draft, RuleId, Written }
 import ./rules { Place, Rule, RulesFile }
 
-pub type Action = remove(Place)
+pub type Action = remove(Place) | insert(before_line: Int)
 
 pub data Edit { folder: FolderId, rule: Rule, action: Action }
 
@@ -17,31 +17,66 @@ pub fn edits_of(draft: Draft, files: [RulesFile]) -> List<Edit> {
   edits
 }
 
-// Keeps the written lines that match the planned ones in order, and removes the rest.
+// Keeps the written lines that match the planned ones in order, and removes the rest. A new line
+// goes before the next one that's kept, or else after the key's last line, or else at the end.
 fn folder_edits(draft: Draft, folder: FolderId, file: RulesFile) -> List<Edit> {
-  planned = draft.planned[folder]
-  var edits = List<Edit>(), next = 0
-  for line in draft.written[folder] {
-    if planned.get(next) == line.rule {
-      next += 1
+  written = draft.written.get(folder) else []
+  var edits = List<Edit>(), waiting = List<RuleId>(), next = 0
+  var is_kept = List.filled(written.size, false)
+  for id in draft.planned[folder] {
+    if written[next..].find_where(line => line.rule == id) is some(skipped) {
+      kept = next + skipped
+      action = Action.insert(file.places[written[kept].index].first_line)
+      for new in waiting { edits.push(Edit { folder, rule: draft.rules[new], action }) }
+      waiting.clear()
+      is_kept[kept] = true
+      next = kept + 1
     } else {
-      action = Action.remove(file.places[line.index])
-      edits.push(Edit { folder, rule: draft.rules[line.rule], action })
+      waiting.push(id)
     }
+  }
+
+  last_line = written.last().map(line => file.places[line.index].last_line) else file.line_count()
+  for new in waiting {
+    edits.push(Edit { folder, rule: draft.rules[new], action: :insert(last_line + 1) })
+  }
+
+  for at, line in written {
+    if is_kept[at] { continue }
+    edits.push(Edit {
+      folder,
+      rule: draft.rules[line.rule],
+      action: :remove(file.places[line.index]),
+    })
   }
 
   edits
 }
 
-// Returns the text of a file after its edits. Every other line stays, byte for byte.
+// Returns the text of a file after its edits. Every other line stays byte for byte, except that a
+// last line gets a line break if it has none and a new line follows it.
 pub fn rewrite(text: Str, edits: [Edit]) -> Text {
-  var lines = lines_with_endings(text)
+  ending = if text.cut('\n').0.ends_with("\r") { "\r\n" } else { "\n" }
+  var lines = lines_with_endings(text) + [""]
+  var inserted = List.filled(lines.size, Text())
   for change in edits {
-    :remove(place) = change.action
-    for number in place.first_line..=place.last_line { lines[number - 1].clear() }
+    match change.action {
+      :remove(place) => for number in place.first_line..=place.last_line {
+        lines[number - 1].clear()
+      }
+      :insert(before_line) => inserted[before_line - 1].add("{change.rule.text()}{ending}")
+    }
   }
 
-  lines.join("")
+  var rewritten = ""
+  for at, line in lines {
+    is_mid_line = not rewritten.is_empty() and not rewritten.ends_with("\n")
+    if is_mid_line and not inserted[at].is_empty() { rewritten.add(ending) }
+    rewritten.add(inserted[at])
+    rewritten.add(line)
+  }
+
+  rewritten
 }
 
 fn lines_with_endings(text: Str) -> List<Text> {

@@ -2,6 +2,7 @@
 import ./draft { Draft, drafts_of }
 import ./edits { Edit, edits_of, rewrite }
 import ./layout { Layout }
+import ./lift { lift_common }
 import ./proposal { Proposal }
 import ./redundant { drop_redundant }
 import ./rules { RulesFile }
@@ -36,6 +37,7 @@ fn shorten(edit draft: Draft, layout: Layout) {
   loop {
     before = draft.line_count()
     drop_redundant(edit draft, layout)
+    lift_common(edit draft, layout)
     if draft.line_count() == before { return }
   }
 }
