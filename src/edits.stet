@@ -1,20 +1,49 @@
 // Turns a finished draft into changes to the text of files.
 import ./disk { FolderId }
 import ./draft { Draft, RuleId, Written }
+import ./layout { Layout }
 import ./rules { Place, Rule, RulesFile }
 
 pub type Action = remove(Place) | insert(before_line: Int)
 
-pub data Edit { folder: FolderId, rule: Rule, action: Action }
+// `counterparts` has the folders of the edits that this one is the other half of. For an insertion,
+// those are the removals below that it replaces, and if there are none, it's an exception. For a
+// removal, it's the insertion above that replaces it, if any does.
+pub data Edit { folder: FolderId, rule: Rule, action: Action, counterparts: List<FolderId> = [] }
 
 // Returns the edits in the order of their folders.
-pub fn edits_of(draft: Draft, files: [RulesFile]) -> List<Edit> {
+pub fn edits_of(draft: Draft, files: [RulesFile], layout: Layout) -> List<Edit> {
   var edits = List<Edit>()
   for folder in draft.planned.keys().sorted() {
     edits.append(folder_edits(draft, folder, files[folder]))
   }
 
+  pair_lifts(edit edits, layout)
   edits
+}
+
+fn pair_lifts(edit edits: List<Edit>, layout: Layout) {
+  var insertions = Map<(FolderId, Rule), Size>()
+  for at, change in edits {
+    if change.action is :insert(_) { insertions[(change.folder, change.rule)] = at }
+  }
+
+  for at in 0..edits.size {
+    if edits[at].action is not :remove(_) { continue }
+    lift = nearest_above(insertions, edits[at], layout) else continue
+    (lower, upper) = (edits[at].folder, edits[lift].folder)
+    edits[at].counterparts.push(upper)
+    edits[lift].counterparts.push(lower)
+  }
+}
+
+// Looks for the edit's rule in each folder above the edit's own.
+fn nearest_above(found: Map<(FolderId, Rule), Size>, change: Edit, layout: Layout) -> Size? {
+  var folder = change.folder
+  loop {
+    folder = try layout.parents[folder]
+    if found.get((folder, change.rule)) is some(at) { return at }
+  }
 }
 
 // Keeps the written lines that match the planned ones in order, and removes the rest. A new line

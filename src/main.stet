@@ -3,12 +3,14 @@ import io
 import ./disk
 import ./patch { patch }
 import ./plan { plan }
+import ./report { report }
 import ./show
 import ./tree { Tree }
 
 // Surveys the rules.mk files in a tree of keyboard folders. It changes nothing.
 type Command =
   | show(dir: cli.File, boards: List<Text>)  // print final settings, and where each came from
+  | propose(dir: cli.File)  // explain which lines could be dropped or moved up
   | patch(dir: cli.File)  // print the proposal as a patch, to apply in DIR with patch -p1
 
 Command is cli.Cli
@@ -30,6 +32,7 @@ fn output_of(command: Command, tree: Tree) -> List<u8> {
 
       show.show(tree, wanted).into_bytes()
     }
+    :propose(_) => report(plan(tree)).into_bytes()
     :patch(_) => patch(plan(tree).proposal)
   }
 }
@@ -37,7 +40,7 @@ fn output_of(command: Command, tree: Tree) -> List<u8> {
 fn main() -> u8 {
   command = cli.read<Command>("settings-tree") catch e { return cli.report(e) }
   dir = match command {
-    :show(named, _) | :patch(named) => named
+    :show(named, _) | :propose(named) | :patch(named) => named
   }
 
   folders = disk.scan(dir.path()) catch e { return io.report(cannot_start, "settings-tree: {e}") }

@@ -97,3 +97,49 @@ test "patch prints the proposal as a diff, and nothing if there's nothing to gai
     expect run_command("patch kb") == CommandResult { stdout }
   })
 }
+
+fn with_copied_lines(scene: fn()) {
+  with_acme(() => {
+    write_file("kb/acme/pad/v2/rules.mk", "MCU = arm\nLED = no\nLED = yes\n")
+    write_file("kb/acme/pad2/rules.mk", "MCU = arm\n")
+    write_file("kb/acme/pad3/rules.mk", "MCU = arm\n")
+    write_file("kb/acme/pad4/rules.mk", "MCU = arm\n")
+    scene()
+  })
+}
+
+test "propose explains each edit, and counts the lines" with scenarios {
+  with_copied_lines(() => {
+    stdout = """
+      LED
+        - acme/pad/v2/rules.mk:2: LED = no  (not needed)
+
+      MCU
+        + acme/rules.mk: MCU = arm  (replaces 3 lines below)
+        - acme/rules.mk:1: MCU = avr  (not needed)
+        + acme/pad/rules.mk: MCU = avr  (exception)
+        - acme/pad2/rules.mk:1: MCU = arm  (moves up)
+        - acme/pad3/rules.mk:1: MCU = arm  (moves up)
+        - acme/pad4/rules.mk:1: MCU = arm  (moves up)
+
+      8 lines would become 5, with the same settings for 5 boards.
+
+      """
+    expect run_command("propose kb") == CommandResult { stdout }
+    expect run_command("patch kb").stdout
+      .contains("--- /dev/null\n+++ b/acme/pad/rules.mk\n@@ -0,0 +1 @@\n+MCU = avr\n")
+  })
+}
+
+test "propose says when an unread branch has held it back" with scenarios {
+  with_acme(() => {
+    write_file("kb/acme/odd/rules.mk", "SRC += $(MORE)\n")
+    expect run_command("propose kb") == CommandResult {
+      exit_code: 1,
+      stdout: "Nothing to propose for 3 boards in 5 lines.\n"
+        + "1 path couldn't be read. The files above and below are left as they are.\n",
+      stderr: "settings-tree: can't read acme/odd/rules.mk: "
+        + "line 1 has a $, so its value depends on the build\n",
+    }
+  })
+}

@@ -16,7 +16,7 @@ pub fn plan(take tree: Tree) -> Plan {
   var files = tree.files(), drafts = drafts_of(files), edits = List<Edit>()
   for edit draft in drafts {
     shorten(edit draft, layout)
-    edits.append(edits_of(draft, files))
+    edits.append(edits_of(draft, files, layout))
   }
 
   for folder, own_edits in edits.group_by(change => change.folder) {

@@ -1,0 +1,51 @@
+// Explains a plan to a maintainer, key by key.
+import ./disk { Folder }
+import ./edits { Edit }
+import ./plan { Plan }
+import ./proposal { Proposal, line_count }
+import ./show { line }
+
+pub fn report(plan: Plan) -> Text {
+  var text = ""
+  for key, edits in plan.edits.group_by(change => change.rule.key) {
+    text.add(line(key))
+    folders = plan.proposal.tree.folders
+    for change in edits.sorted_by(change => folders[change.folder].path.split('/').list()) {
+      text.add(line("  {describe(change, folders)}"))
+    }
+
+    text.add("\n")
+  }
+
+  text + summary(plan.proposal)
+}
+
+fn describe(change: Edit, folders: [Folder]) -> Text {
+  path = folders[change.folder].file_path()
+  rule = change.rule.text()
+  match (change.action, change.counterparts) {
+    (:remove(place), []) => "- {path}:{place.first_line}: {rule}  (not needed)"
+    (:remove(place), [_, ..]) => "- {path}:{place.first_line}: {rule}  (moves up)"
+    (:insert(_), []) => "+ {path}: {rule}  (exception)"
+    (:insert(_), lower) =>
+      "+ {path}: {rule}  (replaces {lower.size.with_noun("line", "lines")} below)"
+  }
+}
+
+fn summary(proposal: Proposal) -> Text {
+  tree = proposal.tree
+  boards = tree.boards.size.with_noun("board", "boards")
+  (before, after) = (line_count(proposal.before), line_count(proposal.after))
+  var text = if proposal.after == proposal.before {
+    "Nothing to propose for {boards} in {before.with_noun("line", "lines")}.\n"
+  } else {
+    "{before.with_commas()} lines would become {after.with_commas()}, with the same settings for {boards}.\n"
+  }
+
+  if not tree.unread.is_empty() {
+    paths = tree.problems().size.with_noun("path", "paths")
+    text.add("{paths} couldn't be read. The files above and below are left as they are.\n")
+  }
+
+  text
+}
