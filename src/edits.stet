@@ -9,7 +9,13 @@ pub type Action = remove(Place) | insert(before_line: Int)
 // `counterparts` has the folders of the edits that this one is the other half of. For an insertion,
 // those are the removals below that it replaces, and if there are none, it's an exception. For a
 // removal, it's the insertion above that replaces it, if any does.
-pub data Edit { folder: FolderId, rule: Rule, action: Action, counterparts: List<FolderId> = [] }
+pub data Edit {
+  folder: FolderId,
+  rule: Rule,
+  action: Action,
+  counterparts: List<FolderId> = [],
+  comment: Text = "",  // what to write after an inserted rule
+}
 
 // Returns the edits in the order of their folders.
 pub fn edits_of(draft: Draft, files: [RulesFile], layout: Layout) -> List<Edit> {
@@ -19,6 +25,7 @@ pub fn edits_of(draft: Draft, files: [RulesFile], layout: Layout) -> List<Edit> 
   }
 
   pair_lifts(edit edits, layout)
+  comment_exceptions(edit edits, layout)
   edits
 }
 
@@ -29,20 +36,39 @@ fn pair_lifts(edit edits: List<Edit>, layout: Layout) {
   }
 
   for at in 0..edits.size {
-    if edits[at].action is not :remove(_) { continue }
+    :remove(place) = edits[at].action else continue
     lift = nearest_above(insertions, edits[at], layout) else continue
+
+    // A comment goes up only if every line has it. Otherwise it may be about just one board.
+    is_agreed = edits[lift].counterparts.is_empty() or edits[lift].comment == place.comment
+    edits[lift].comment = if is_agreed { place.comment } else { "" }
+
     (lower, upper) = (edits[at].folder, edits[lift].folder)
     edits[at].counterparts.push(upper)
     edits[lift].counterparts.push(lower)
   }
 }
 
+// An exception that takes over from a line above takes its comment too.
+fn comment_exceptions(edit edits: List<Edit>, layout: Layout) {
+  var comments = Map<(FolderId, Rule), Text>()
+  for change in edits {
+    if change.action is :remove(place) { comments[(change.folder, change.rule)] = place.comment }
+  }
+
+  for edit change in edits {
+    if change.action is :insert(_) and change.counterparts.is_empty() {
+      change.comment = nearest_above(comments, change, layout) else ""
+    }
+  }
+}
+
 // Looks for the edit's rule in each folder above the edit's own.
-fn nearest_above(found: Map<(FolderId, Rule), Size>, change: Edit, layout: Layout) -> Size? {
+fn nearest_above<T: Copy>(found: Map<(FolderId, Rule), T>, change: Edit, layout: Layout) -> T? {
   var folder = change.folder
   loop {
     folder = try layout.parents[folder]
-    if found.get((folder, change.rule)) is some(at) { return at }
+    if found.get((folder, change.rule)) is some(value) { return value }
   }
 }
 
@@ -93,19 +119,31 @@ pub fn rewrite(text: Str, edits: [Edit]) -> Text {
       :remove(place) => for number in place.first_line..=place.last_line {
         lines[number - 1].clear()
       }
-      :insert(before_line) => inserted[before_line - 1].add("{change.rule.text()}{ending}")
+      :insert(before_line) => inserted[before_line - 1].add("{change.new_line()}{ending}")
     }
   }
 
   var rewritten = ""
   for at, line in lines {
     is_mid_line = not rewritten.is_empty() and not rewritten.ends_with("\n")
-    if is_mid_line and not inserted[at].is_empty() { rewritten.add(ending) }
+    if is_mid_line and not inserted[at].is_empty() {
+      // A bare LF would make a last CR part of the line break, and expose a backslash before it.
+      rewritten.add(if rewritten.ends_with("\r") { "\r\n" } else { ending })
+    }
+
     rewritten.add(inserted[at])
     rewritten.add(line)
   }
 
   rewritten
+}
+
+fn Edit.new_line(self) -> Text {
+  if @comment.is_empty() { return @rule.text() }
+
+  // A backslash at the very end would make the next line part of the comment.
+  guard = if @comment.ends_with("\\") { " " } else { "" }
+  "{@rule.text()}  # {@comment}{guard}"
 }
 
 fn lines_with_endings(text: Str) -> List<Text> {

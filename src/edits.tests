@@ -1,0 +1,53 @@
+import ./helpers { changes, tree_of }
+import ./plan { plan }
+
+test "a comment that every copy has goes up with the line" {
+  expect changes([("m/a", "A = 1 # Audio\n"), ("m/b", "A=1\t#Audio\n")])
+    == [("m", "A = 1  # Audio\n"), ("m/a", ""), ("m/b", "")]
+}
+
+test "a comment about one board doesn't" {
+  expect changes([("m/a", "A = 1 # x\n"), ("m/b", "A = 1\n"), ("m/c", "A = 1 # x\n")])[0]
+    == ("m", "A = 1\n")
+}
+
+test "an exception keeps the comment of the line that it comes from" {
+  expect changes([
+    ("m", "A = 1 # x\n"),
+    ("m/a", "A = 2\n"),
+    ("m/b", "A = 2\n"),
+    ("m/c", "board"),
+  ])[3] == ("m/c", "A = 1  # x\n")
+}
+
+test "a moved comment that ends in a backslash doesn't swallow the next line" {
+  text = "A = 1 # /\\ \nB = 1\n"
+  expect changes([("m/a", text), ("m/b", text)])[0] == ("m", "A = 1  # /\\ \nB = 1\n")
+}
+
+test "a last line that ends in a backslash and a lone CR doesn't swallow a new one" {
+  expect changes([("m", "# \\\r"), ("m/a", "A = 1\n"), ("m/b", "A = 1\n")])[0]
+    == ("m", "# \\\r\r\nA = 1\r\n")
+  expect changes([("m", "\n# \\\r"), ("m/a", "A = 1\n"), ("m/b", "A = 1\n")])[0]
+    == ("m", "\n# \\\r\r\nA = 1\n")
+}
+
+table Piece | text: Str {
+  set       | "A = 1"
+  append    | "A += 2"
+  space     | " "
+  backslash | "\\"
+  hash      | "#"
+  cr        | "\r"
+  lf        | "\n"
+}
+
+// The planner panics if its text doesn't pass the proposal's check.
+test "however files are laid out, the edited text says what was planned" (
+  upper: List<Piece>,
+  lower: List<Piece>,
+) {
+  parent = upper.map(piece => piece.text).join("")
+  child = "B = 1" + lower.map(piece => piece.text).join("")
+  _ = plan(tree_of([("m", parent), ("m/a", child), ("m/b", child)]))
+}
