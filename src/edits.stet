@@ -67,7 +67,7 @@ fn comment_exceptions(edit edits: List<Edit>, layout: Layout) {
 fn nearest_above<T: Copy>(found: Map<(FolderId, Rule), T>, change: Edit, layout: Layout) -> T? {
   var folder = change.folder
   loop {
-    folder = try layout.parents[folder]
+    folder = try layout.sole_parent(folder)
     if found.get((folder, change.rule)) is some(value) { return value }
   }
 }

@@ -2,53 +2,62 @@
 import ./disk { FolderId }
 import ./tree { Chain, Tree }
 
+// Every list but `chains` is indexed by FolderId, and knows only the paths that lead to boards.
 pub data Layout {
   // Every board's chain. An alias beside its target has the target's chain, which is listed once.
   chains: List<Chain>,
-  // For each folder, the positions in `chains` of those that pass through it.
-  through: List<List<Size>>,
-  // For each folder, whether its file has to stay as it is.
-  is_pinned: List<Bool>,
-  // For each folder, the one just above it in every chain. It's none if aliases give it several.
-  parents: List<FolderId?>,
-  // For each folder, the root of its region, or none if it's pinned or on no board's chain. A
-  // region is a plain tree of folders that may be edited, and every chain enters it at its root.
+  through: List<List<Size>>,      // the positions in `chains` of those that pass through the folder
+  parents: List<List<FolderId>>,  // more than one if an alias leads here from another folder
+  children: List<List<FolderId>>,
+  is_board: List<Bool>,
+  is_pinned: List<Bool>,  // whether its file has to stay as it is
+  // The root of the folder's region, or none if it's pinned or leads to no board. A region is a
+  // plain tree of folders that may be edited, and every chain enters it at its root.
   regions: List<FolderId?>,
 }
 
 pub fn Layout.new(tree: Tree) -> Layout {
-  chains = Set.of(tree.boards.map(board => board.chain)).keys()
-  var through = List.filled(tree.folders.size, List<Size>())
-  for index, chain in chains {
-    for folder in chain { through[folder].push(index) }
+  count = tree.folders.size
+  var layout = Layout {
+    chains: Set.of(tree.boards.map(board => board.chain)).keys(),
+    through: List.filled(count, List<Size>()),
+    parents: List.filled(count, List<FolderId>()),
+    children: List.filled(count, List<FolderId>()),
+    is_board: List.filled(count, false),
+    is_pinned: pinned_folders(tree),
+    regions: List<FolderId?>.filled(count, none),
   }
 
-  is_pinned = pinned_folders(tree)
-  parents = sole_parents(chains, tree.folders.size)
-  Layout { chains, through, is_pinned, parents, regions: region_roots(chains, parents, is_pinned) }
-}
-
-fn sole_parents(chains: [Chain], folder_count: Size) -> List<FolderId?> {
-  var parents = List.filled(folder_count, List<FolderId>())
-  for chain in chains {
-    for at in 1..chain.size { _ = parents[chain[at]].push_unique(chain[at - 1]) }
-  }
-
-  parents.map(own => if own is [only] { only } else { none })
-}
-
-fn region_roots(chains: [Chain], parents: [FolderId?], is_pinned: [Bool]) -> List<FolderId?> {
-  var roots = List<FolderId?>.filled(parents.size, none)
-  for chain in chains {
-    for folder in chain {
-      if is_pinned[folder] { continue }
-
-      root_above = if parents[folder] is some(parent) { roots[parent] } else { none }
-      roots[folder] = root_above else folder
+  for index, chain in layout.chains {
+    layout.is_board[chain[chain.size - 1]] = true
+    for at, folder in chain {
+      layout.through[folder].push(index)
+      if at > 0 and not layout.parents[folder].has(chain[at - 1]) {
+        layout.parents[folder].push(chain[at - 1])
+        layout.children[chain[at - 1]].push(folder)
+      }
     }
   }
 
-  roots
+  for chain in layout.chains {
+    for folder in chain {
+      if layout.is_pinned[folder] { continue }
+
+      root_above = if layout.sole_parent(folder) is some(parent) {
+        layout.regions[parent]
+      } else {
+        none
+      }
+
+      layout.regions[folder] = root_above else folder
+    }
+  }
+
+  layout
+}
+
+pub fn Layout.sole_parent(self, folder: FolderId) -> FolderId? {
+  if @parents[folder] is [only] { only } else { none }
 }
 
 fn pinned_folders(tree: Tree) -> List<Bool> {

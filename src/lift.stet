@@ -1,6 +1,6 @@
 // Lifts common lines into parents, with exceptions, one region of the tree at a time.
 import ./disk { FolderId }
-import ./draft { Draft, Recipe }
+import ./draft { Draft, Recipe, RuleId }
 import ./layout { Layout }
 import ./placement { Node, place }
 import ./tree { Chain }
@@ -11,15 +11,18 @@ pub fn lift_common(edit draft: Draft, layout: Layout) {
     if layout.regions[folder] is some(root) { line_counts.get_or_insert(root, 0) += lines.size }
   }
 
+  involved = involved_folders(draft, layout)
   for root, line_count in line_counts {
     // A single line can only be improved on by dropping it, which has been tried.
     if line_count < 2 { continue }
 
-    region = survey_region(draft, layout, root)
-    placed = place(region.nodes, region.inherited, draft.rules)
+    inherited = inherited_at(draft, layout, root)
+    var region = Region { root }
+    region.add(draft, layout, involved, root, none, inherited)
+    placed = place(region.nodes, inherited, draft.rules)
     if placed.sum(lines => lines.size) >= line_count { continue }
 
-    for folder, at in region.positions {
+    for at, folder in region.folders {
       if not placed[at].is_empty() or draft.planned.has(folder) {
         draft.planned[folder] = placed[at]
       }
@@ -27,37 +30,73 @@ pub fn lift_common(edit draft: Draft, layout: Layout) {
   }
 }
 
-data Region {
-  inherited: Recipe,
-  nodes: List<Node> = [],
-  positions: Map<FolderId, Size> = Map(),  // each folder's position in `nodes`
-}
+// The part of a region that one key's plan may change. `folders` has each node's folder.
+data Region { root: FolderId, nodes: List<Node> = [], folders: List<FolderId> = [] }
 
-// Wherever a board's chain ends in the region or leaves it, the value has to stay what it is.
-fn survey_region(draft: Draft, layout: Layout, root: FolderId) -> Region {
-  var region = Region { inherited: inherited_at(draft, layout, root) }
-  for index in layout.through[root] {
-    chain = layout.chains[index]
-    start = position_in(chain, root)
-    var end = start, last: Size? = none
-    while end < chain.size and layout.regions[chain[end]] == root {
-      last = region.node_for(draft, chain[end], last)
-      end += 1
-    }
+// Adds a folder and what's below it. Wherever a board's chain ends in the region or leaves it, the
+// value has to stay what it is.
+fn Region.add(
+  edit self,
+  draft: Draft,
+  layout: Layout,
+  involved: Set<FolderId>,
+  folder: FolderId,
+  parent: Size?,
+  inherited: [RuleId],
+) {
+  at = @nodes.size
+  depth = if parent is some(above) { @nodes[above].depth + 1 } else { 0 }
+  written = Set.of((draft.written.get(folder) else []).map(line => line.rule))
+  @nodes.push(Node { parent, depth, written })
+  @folders.push(folder)
 
-    // A board that sets the key after it has left doesn't care what the region does.
-    if draft.replaces_value(chain[end..]) { continue }
-
-    at = last else panic("a region's root is in the region")
-    region.nodes[at].need = draft.recipe(chain[start..end], region.inherited)
+  // If nothing below has a line for the key, all the boards there need this same value.
+  value = draft.recipe([folder], inherited)
+  if not involved.has(folder) {
+    @nodes[at].need = value
+    return
   }
 
-  region
+  var is_needed = layout.is_board[folder]
+  for child in layout.children[folder] {
+    if not involved.has(child) and value.is_empty() {
+      is_needed = true  // No exception can unset a key.
+    } else if layout.regions[child] == @root and child != @root {
+      @add(draft, layout, involved, child, at, value)
+    } else if not ignores_inherited(draft, layout, child) {
+      is_needed = true
+    }
+  }
+
+  if is_needed { @nodes[at].need = value }
+}
+
+// Whether every board at or below a folder replaces the value that the folder inherits.
+fn ignores_inherited(draft: Draft, layout: Layout, folder: FolderId) -> Bool {
+  layout.through[folder].all(index => {
+    chain = layout.chains[index]
+    draft.replaces_value(chain[position_in(chain, folder)..])
+  })
+}
+
+// The folders that have a line for the key, and all that are above them. Most keys are in a small
+// corner of the tree, and the rest of it isn't walked.
+fn involved_folders(draft: Draft, layout: Layout) -> Set<FolderId> {
+  var involved = Set<FolderId>(), waiting = draft.planned.keys()
+  while waiting.pop() is some(folder) {
+    if involved.has(folder) { continue }
+    _ = involved.add(folder)
+    waiting.extend(layout.parents[folder])
+  }
+
+  involved
 }
 
 // If the paths to a root bring it different values, the region is planned as if it inherited
 // nothing. Every board then gets the same lines as before, so its value is kept on all the paths.
 fn inherited_at(draft: Draft, layout: Layout, root: FolderId) -> Recipe {
+  if root == disk.top { return [] }
+
   var agreed: Recipe? = none
   for index in layout.through[root] {
     chain = layout.chains[index]
@@ -71,17 +110,4 @@ fn inherited_at(draft: Draft, layout: Layout, root: FolderId) -> Recipe {
 
 fn position_in(chain: Chain, folder: FolderId) -> Size {
   chain.find(folder) else panic("the chain was listed as passing through the folder")
-}
-
-fn Region.node_for(edit self, draft: Draft, folder: FolderId, parent: Size?) -> Size {
-  if @positions.get(folder) is some(at) { return at }
-
-  var node = Node { parent, depth: if parent is some(above) { @nodes[above].depth + 1 } else { 0 } }
-  if draft.written.get(folder) is some(lines) {
-    node.written = Set.of(lines.map(line => line.rule))
-  }
-
-  @positions[folder] = @nodes.size
-  @nodes.push(node)
-  @nodes.size - 1
 }
