@@ -36,7 +36,10 @@ test "show lists each board's settings, and where they came from" with scenarios
 test "show can be asked for a board, or for all that's below a folder" with scenarios {
   with_acme(() => {
     expect run_command("show kb acme/pad2") == CommandResult { stdout: pad2 }
-    expect run_command("show kb acme/") == run_command("show kb")
+    for everything in ["acme/", "./acme", "."] {
+      expect run_command("show kb {everything}") == run_command("show kb")
+    }
+
     expect not run_command("show kb acme/pad").stdout.contains("pad2")
     expect run_command("show kb acme/pad2 acme/docs")
       == CommandResult { exit_code: 2, stderr: "settings-tree: no board was found at acme/docs\n" }

@@ -6,7 +6,10 @@ import ./tree { Board, Tree, rules_along }
 
 // Whether `name` is one of `wanted` or is below one. Wanting nothing in particular means all.
 pub fn is_selected(name: Str, wanted: [Text]) -> Bool {
-  wanted.is_empty() or wanted.any(folder => "{name}/".starts_with("{folder.trim_suffix("/")}/"))
+  wanted.is_empty() or wanted.any(spelled => {
+    folder = spelled.trim_suffix("/").trim_prefix("./")
+    folder == "." or "{name}/".starts_with("{folder}/")
+  })
 }
 
 pub fn show(tree: Tree, wanted: [Text]) -> Text {
