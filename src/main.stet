@@ -38,6 +38,9 @@ fn output_of(command: Command, tree: Tree) -> List<u8> {
 }
 
 fn main() -> u8 {
+  // A survey changes nothing on the disk.
+  claim never uses files except [files.read]
+
   command = cli.read<Command>("settings-tree") catch e { return cli.report(e) }
   dir = match command {
     :show(named, _) | :propose(named) | :patch(named) => named
