@@ -23,3 +23,29 @@ SPEC.md is a short brief, so these were decided here. The owner may want them ot
 4. The settings that I'm shown are the ones that the files give, and each value names the line that
    it came from.
 5. A survey changes nothing on my disk.
+
+## Other rules
+Reading
+- Hidden folders and folders named `keymaps` aren't surveyed.
+- A file counts as unreadable if it isn't UTF-8, or has anything but comments and plain assignments,
+  such as a condition, an include, or a `$` in a value. Boards below it are shown as unknown.
+- A link counts as an unreadable branch if it leads to nothing, to a folder that isn't surveyed, or
+  back to a folder that's already on the path. So does a `rules.mk` link that leaves the tree.
+- Each path to a board is a board of its own, so aliases of folders that hold aliases multiply the
+  boards, and the time and memory with them. There's no limit on that.
+- Space around a value is ignored, and space inside it is kept. `:=` means the same as `=`.
+- An empty value differs from an unset key, so a board never gains a key that it didn't have.
+- A value that begins with `+=` or `?=` differs from one that begins with `=`, since the build may
+  have given the key a value of its own. `show` prints which it is.
+
+Proposing
+- Lines move whole, and are never merged or split. A line moves only if that saves at least one line.
+- A `rules.mk` may be created in any folder but the top. One that ends up empty is kept, since it
+  may be what makes its folder a board.
+- A `rules.mk` that's a link, or has a second name in the tree, is never edited.
+- If an alias leads to a folder from a different parent, lines are dropped and lifted within that
+  folder, but the planner doesn't lift them out of it or add exceptions to it for a parent's sake. So
+  with such aliases, or with shared files, the proposal is safe but may not be the shortest.
+- A moved line is written afresh on one line. It keeps its trailing comment if every line that it
+  replaces had that comment. A comment on a line of its own stays where it is.
+- Line counts include comments and blank lines, and count a shared file under each of its names.

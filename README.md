@@ -1,3 +1,75 @@
 # Settings Down the Tree
 
-A survey of keyboard definition folders. SPEC.md has the brief.
+Surveys a tree of keyboard folders whose `rules.mk` files override and extend those above them. It
+works out every board's final settings, including boards that are reached through alias links, and
+proposes lines to drop or move up without changing any board. NOTES.md says what counts as a board
+and an alias.
+
+## Running it
+Build it with `stet build`, which writes `tmp/main`.
+
+`show DIR [BOARDS...]` prints final settings, and the line that each value came from:
+
+    $ tmp/main show example acme/pad/rev2 budget
+    acme/pad/rev2
+      MCU = RP2040  (acme/pad/rev2/rules.mk:1)
+      NKRO_ENABLE = yes  (acme/pad/rev2/rules.mk:2)
+      SRC += acme.c matrix.c oled.c
+          SRC += acme.c  (acme/rules.mk:2)
+          SRC += matrix.c  (acme/pad/rev2/rules.mk:3)
+          SRC += oled.c  (acme/pad/rev2/rules.mk:4)
+
+    budget/slab_clone (alias of acme/slab)
+      BOOTLOADER = caterina  (budget/rules.mk:1)
+      MCU = RP2040  (acme/slab/rules.mk:1)
+
+`propose DIR` explains the proposal. Here `acme/slab` keeps its own `MCU`, since its alias needs it:
+
+    $ tmp/main propose example
+    AUDIO_ENABLE
+      - acme/tenkey/rules.mk:2: AUDIO_ENABLE = yes  (not needed)
+
+    MCU
+      + acme/rules.mk: MCU = RP2040  (replaces 2 lines below)
+      - acme/rules.mk:1: MCU = atmega32u4  (not needed)
+      + acme/pad/rev1/rules.mk: MCU = atmega32u4  (exception)
+      - acme/pad/rev2/rules.mk:1: MCU = RP2040  (moves up)
+      - acme/tenkey/rules.mk:1: MCU = RP2040  (moves up)
+    …
+    13 lines would become 9, with the same settings for 5 boards.
+
+`patch DIR` prints the same proposal for `patch -p1` or `git apply`. Apply all of it, since its
+edits depend on each other, and add `--binary` to `patch` if any file has CR LF line endings.
+
+    $ cp -a example tmp/tidied
+    $ tmp/main patch tmp/tidied > tmp/proposal.patch
+    $ patch -d tmp/tidied -p1 < tmp/proposal.patch
+
+| Exit code | Meaning |
+|-|-|
+| 0 | The whole tree was read. |
+| 1 | Standard error lists what couldn't be read. The output covers the rest. |
+| 2 | The command line is wrong, the top folder can't be read, or a named board wasn't found. |
+| 3 | The output couldn't be written. |
+
+A tree of 20,000 boards and 320,000 lines takes about 3 seconds and 430 MB.
+
+## What's proved, checked and tested
+**Proved**
+- Given a board's parsed lines in order, its settings are what `=`, `+=` and `?=` make of them, and
+  the lines that are picked as a value's sources add up to exactly that value.
+- The program only reads files. It never writes one.
+
+**Checked on every run.** The planner isn't proved. Its edited files are parsed again and checked,
+and it would panic, printing no proposal, if they failed. It's proved that in whatever passes:
+- every board that was found has the same settings as before, with its lists in the same order;
+- no file changes above a branch that was found unreadable, or for a board below an unreadable file;
+- no file changes that was found to have two names;
+- the total number of lines doesn't go up.
+
+**Only tested**
+- Parsing, and finding the boards, aliases, shared files and unreadable branches.
+- Printing the settings, the explanation and the patch. On random trees with real links, GNU make
+  has to agree with `show`, both before and after `patch` or `git apply` has applied the proposal.
+- That the planner passes its check, and finds the savings. On small trees without aliases, no other
+  placement of the lines is shorter, and on random trees a second survey has nothing to propose.

@@ -1,0 +1,2 @@
+MCU = atmega32u4
+SRC += acme.c

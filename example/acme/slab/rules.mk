@@ -1,0 +1,1 @@
+MCU = RP2040

@@ -1,0 +1,3 @@
+MCU = RP2040
+AUDIO_ENABLE = yes
+AUDIO_ENABLE = no
