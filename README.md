@@ -71,5 +71,5 @@ and it would panic, printing no proposal, if they failed. It's proved that in wh
 - Parsing, and finding the boards, aliases, shared files and unreadable branches.
 - Printing the settings, the explanation and the patch. On random trees with real links, GNU make
   has to agree with `show`, both before and after `patch` or `git apply` has applied the proposal.
-- That the planner passes its check, and finds the savings. On small trees without aliases, no other
-  placement of the lines is shorter, and on random trees a second survey has nothing to propose.
+- That the planner passes its check, and finds the savings. Its search for where to put lines is
+  compared with brute force on small trees, and on random trees a second survey has nothing to propose.
