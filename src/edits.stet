@@ -108,9 +108,19 @@ fn folder_edits(draft: Draft, folder: FolderId, file: RulesFile) -> List<Edit> {
   edits
 }
 
+const byte_order_mark = "\u{feff}"
+
 // Returns the text of a file after its edits. Every other line stays byte for byte, except that a
 // last line gets a line break if it has none and a new line follows it.
 pub fn rewrite(text: Str, edits: [Edit]) -> Text {
+  lines = text.strip_prefix(byte_order_mark) else return rewrite_lines(text, edits)
+
+  // The mark has to stay first. Anywhere else, it would be part of a key.
+  rewritten = rewrite_lines(lines, edits)
+  if rewritten.is_empty() { "" } else { "{byte_order_mark}{rewritten}" }
+}
+
+fn rewrite_lines(text: Str, edits: [Edit]) -> Text {
   ending = if text.cut('\n').0.ends_with("\r") { "\r\n" } else { "\n" }
   var lines = lines_with_endings(text) + [""]
   var inserted = List.filled(lines.size, Text())

@@ -32,6 +32,18 @@ test "a last line that ends in a backslash and a lone CR doesn't swallow a new o
     == ("m", "\n# \\\r\r\nA = 1\n")
 }
 
+test "a byte order mark stays at the start of its file" {
+  expect changes([
+    ("m", "S = a\n"),
+    ("m/a", "S = b\n"),
+    ("m/b", "\u{feff}S = b\n"),
+    ("m/c", "\u{feff}S += x\n"),
+  ]) == [("m", "S = b\n"), ("m/a", ""), ("m/b", ""), ("m/c", "\u{feff}S = a\nS += x\n")]
+
+  expect changes([("m", "\u{feff}"), ("m/a", "A = 1\n"), ("m/b", "A = 1\n")])[0]
+    == ("m", "\u{feff}A = 1\n")
+}
+
 table Piece | text: Str {
   set       | "A = 1"
   append    | "A += 2"
@@ -40,6 +52,7 @@ table Piece | text: Str {
   hash      | "#"
   cr        | "\r"
   lf        | "\n"
+  mark      | "\u{feff}"
 }
 
 // The planner panics if its text doesn't pass the proposal's check.
