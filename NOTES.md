@@ -28,7 +28,8 @@ SPEC.md is a short brief, so these were decided here. The owner may want them ot
 Reading
 - Hidden folders and folders named `keymaps` aren't surveyed.
 - A file counts as unreadable if it isn't UTF-8, or has anything but comments and plain assignments,
-  such as a condition, an include, or a `$` in a value. Boards below it are shown as unknown.
+  such as a condition, an include, a `$` in a value or a NUL byte. Boards below it are shown as
+  unknown. A byte order mark is allowed at the start, and a no-break space doesn't count as space.
 - A link counts as an unreadable branch if it leads to nothing, to a folder that isn't surveyed, or
   back to a folder that's already on the path. So does a `rules.mk` link that leaves the tree.
 - Each path to a board is a board of its own, so aliases of folders that hold aliases multiply the

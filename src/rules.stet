@@ -26,11 +26,13 @@ pub table Fault      | message: Str {
   not_assignment     | "isn't a plain assignment"
   refers_to_variable | "has a $, so its value depends on the build"
   stray_backslash    | "has a backslash that doesn't join two lines"
+  nul_byte           | "has a NUL byte"
 }
 
 pub data SyntaxError { line: Int, fault: Fault }
 
 const key_characters = ascii_set_where(c => c is 'A'..='Z' | 'a'..='z' | '0'..='9' | '_')
+const blanks = ascii_set(" \t")
 
 pub fn RulesFile.empty() -> RulesFile { RulesFile { text: "", rules: [], places: [] } }
 
@@ -41,6 +43,10 @@ pub fn RulesFile.parse(text: Str) -> RulesFile {
   lines = text.lines()
   for index, line in lines {
     last_line = index + 1
+
+    // make drops the line break after one, so even a comment would swallow the next line.
+    if line.has(0) { fail SyntaxError { line: last_line, fault: :nul_byte } }
+
     if line.strip_suffix("\\") is some(start) {
       if start.ends_with("\\") or last_line == lines.size {
         fail SyntaxError { line: last_line, fault: :stray_backslash }
@@ -52,7 +58,7 @@ pub fn RulesFile.parse(text: Str) -> RulesFile {
 
     join_line(edit joined, line)
     (code, comment) = joined.cut('#')
-    if not code.is_blank() {
+    if not is_space(code) {
       rules.push(parse_rule(code.trim()) catch fault {
         fail SyntaxError { line: first_line, fault }
       })
@@ -67,16 +73,19 @@ pub fn RulesFile.parse(text: Str) -> RulesFile {
   RulesFile { text, rules, places }
 }
 
+// This isn't `is_blank`, since to make, a no-break space is a letter like any other.
+fn is_space(text: Str) -> Bool { text.trim().is_empty() }
+
 // As in make, a backslash and all the blank space around it become one space.
 fn join_line(edit joined: Text, line: Str) {
-  if line.is_blank() { return }
+  if is_space(line) { return }
   if not joined.is_empty() { joined.push(' ') }
   joined.add(line.trim())
 }
 
 fn parse_rule(code: Str) -> Rule {
   key_end = code.skip(0, key_characters)
-  (symbol, some(rest)) = code[key_end..].trim_start().cut('=') else fail Fault.not_assignment
+  (symbol, some(rest)) = code[code.skip(key_end, blanks)..].cut('=') else fail Fault.not_assignment
   if key_end == 0 { fail Fault.not_assignment }
 
   operator: Operator = match symbol {

@@ -39,6 +39,18 @@ test "a backslash that would change meaning if lines moved is refused" {
   expect RulesFile.parse(text) fails SyntaxError { line: 1, fault: :stray_backslash }
 }
 
+test "a NUL byte is refused, even in a comment" {
+  line = each("B = x\u{0}y", "# \u{0}")
+  expect RulesFile.parse("\n{line}\nA = 1\n") fails SyntaxError { line: 2, fault: :nul_byte }
+}
+
+test "what only looks like space isn't skipped" {
+  expect rules_of("A = x \\\n\u{a0}\n") == ["A = x \u{a0}"]
+
+  line = each("\u{a0}", "\u{feff}# note", "A\u{c}= 1")
+  expect RulesFile.parse("A = 1\n{line}\n") fails SyntaxError { line: 2, fault: :not_assignment }
+}
+
 test "every line counts" {
   expect RulesFile.empty().line_count() == 0
   expect RulesFile.parse("# a\n\nA = 1\n").line_count() == 3
