@@ -43,7 +43,8 @@ Proposing
 - Lines move whole, and are never merged or split. A line moves only if that saves at least one line.
 - A `rules.mk` may be created in any folder but the top. One that ends up empty is kept, since it
   may be what makes its folder a board.
-- A `rules.mk` that's a link, or has a second name in the tree, is never edited.
+- A `rules.mk` that's a link, or has a second name in the tree, is never edited. Nor is one
+  created where a broken `rules.mk` link would lead to it.
 - If an alias leads to a folder from a different parent, lines are dropped and lifted within that
   folder, but the planner doesn't lift them out of it or add exceptions to it for a parent's sake. So
   with such aliases, or with shared files, the proposal is safe but may not be the shortest.

@@ -1,8 +1,11 @@
 // Reads the folders as they are on the disk. What can't be read is recorded, and the rest goes on.
+import file_details
 import io
+import system
 import ./rules { RulesFile, SyntaxError }
 
 const board_marker = "keyboard.json"
+const max_links = 40  // Linux follows no more than this many in a row.
 
 // A folder's position in the list that `scan` returns.
 pub type FolderId = Size
@@ -21,6 +24,7 @@ pub data Folder {
   file_state: FileState = :absent,
   has_marker: Bool = false,
   // The file has another name too, through a link or a mount, so an edit would show up elsewhere.
+  // That holds for an absent file too, if a link would lead to it once it was created.
   is_shared: Bool = false,
   children: List<Child> = [],
   problems: List<Problem> = [],
@@ -71,6 +75,9 @@ pub fn scan(top_path: Path) -> List<Folder> {
 
   // These come last, since a link may lead to a folder that's found later.
   for link in copy scan.links { scan.follow(link) }
+  for id in 0..scan.folders.size {
+    if scan.folders[id].file_state is :unreadable { scan.reserve_missing_target(id) }
+  }
 
   take scan.folders
 }
@@ -139,6 +146,33 @@ fn Scan.follow(edit self, link: Link) {
   folder = @owners.get(identity(target))
     else return @note(link.folder, path, "it leads to a folder that isn't surveyed")
   @folders[link.folder].children.push(Child { name: link.name, folder })
+}
+
+// A rules.mk link that leads to nothing would come to life if a proposal created its target.
+fn Scan.reserve_missing_target(edit self, id: FolderId) {
+  // A link that can't be followed is already a problem, and no new file would mend it.
+  holder = missing_rules_holder(@through_links(@folders[id].file_path())) catch _ { return }
+  stat = holder else return
+  if @owners.get(identity(stat)) is some(owner) { @folders[owner].is_shared = true }
+}
+
+// If `link` leads to a rules.mk that doesn't exist, returns the folder that would hold it. The
+// kernel won't say where such a link ends, so it's followed a step at a time.
+fn missing_rules_holder(link: Path) -> io.Stat? {
+  var path = link.display()
+  for _ in 0..=max_links {
+    (parent, some(name)) = path.cut_last('/') else panic("the path begins with a folder")
+    folder = io.real_path(system.any_path("{parent}/"))
+    stored = file_details.link_target(system.any_path("{folder}/{name}")) catch e {
+      if e.reason is not :missing or name != rules.file_name { return none }
+      return io.stat(system.any_path(folder))
+    }
+
+    target = system.decode_file_name(stored)
+    path = if target.starts_with("/") { target } else { "{folder}/{target}" }
+  }
+
+  none
 }
 
 // Only for asking the kernel where a link ends up. It may leave the tree and come back, as

@@ -106,3 +106,23 @@ test "a file with two names is read by both, and both are marked as shared" (is_
   expect folders[1].file.text == "A = 1\n"
   expect folders.map(folder => folder.is_shared) == [false, true, true, false]
 }
+
+test "a missing file that a link leads to is marked as shared, so that it's never created" {
+  for name in ["a", "b", "c"] { write("{name}/keyboard.json", "") }
+  Fs.write_file("outside/readme.md", "")
+  link("kb/old", "b")
+  link("kb/c/common.mk", "../b/rules.mk")
+  link("outside/back", "../kb/c/common.mk")
+  link(
+    "kb/a/rules.mk",
+    each("../b/rules.mk", "/here/kb/old/rules.mk", "../c/common.mk", "../../outside/back"),
+  )
+
+  expect scan("kb").map(folder => folder.is_shared) == [false, true, true, false]
+}
+
+test "a link that no new rules.mk would mend holds no other folder back" {
+  for name in ["a", "b"] { write("{name}/keyboard.json", "") }
+  link("kb/a/rules.mk", each("../b/other.mk", "../b/gone/rules.mk", "/rules.mk", "rules.mk"))
+  expect scan("kb").map(folder => folder.is_shared) == [false, true, false]
+}
