@@ -1,20 +1,24 @@
 #!/usr/bin/env python3
-"""Builds random trees with real links, and asks GNU make for every board's settings.
+"""Builds random trees with real links and unreadable files, and finds their boards by itself.
 
-They have to match what `show` prints, and be the same after the patch is applied.
+`show` has to list just those boards, with the settings that GNU make gives them. Once the patch is
+applied they have to be the same, and no file above or below an unreadable branch may differ.
 """
 import os
 import random
 import re
 import subprocess
+from collections import Counter
 from pathlib import Path
 
 PROGRAM = os.environ["PROGRAM"]
 KEYS = ["MCU", "LED", "SRC"]
 LINES = [
     "MCU = avr", "MCU := arm", "MCU ?= risc", "LED = yes", "LED=no", "LED =", "# note",
-    "SRC += a.c", "SRC += b.c", "SRC = a.c", "SRC = a.c \\\n\tb.c", "SRC +=",
+    "SRC += a.c", "SRC += b.c", "SRC = a.c", "SRC = a.c \\\n\tb.c", "SRC +=", "LED = yes   # why",
 ]
+UNREADABLE = [b"ifdef LED\nMCU = avr\nendif\n", b"SRC += $(MCU).c\n", b"# caf\xe9\n", b"# \0\n"]
+OUTSIDE = Path("outside").absolute()
 
 
 def grow(rng, folder, depth, folders):
@@ -29,7 +33,8 @@ def grow(rng, folder, depth, folders):
         grow(rng, child, rng.choice([depth - 1, depth - 1, 0]), folders)
         lines = [line for line in copied if rng.random() < 0.8] + rng.choices(LINES, k=rng.randint(0, 2))
         if rng.random() < 0.8:
-            (child / "rules.mk").write_text("\n".join(lines) + rng.choice(["\n", ""]))
+            mark = "\ufeff" if rng.random() < 0.1 else ""
+            (child / "rules.mk").write_text(mark + "\n".join(lines) + rng.choice(["\n", ""]), "utf-8")
         if rng.random() < 0.2:
             (child / "keyboard.json").touch()
 
@@ -37,31 +42,101 @@ def grow(rng, folder, depth, folders):
 def add_links(rng, folders):
     for number in range(rng.randint(0, 3)):
         inside, target = rng.choice(folders), rng.choice(folders)
-        (inside / f"alias{number}").symlink_to(os.path.relpath(target, inside))
+        (inside / f"alias{number}").symlink_to(rng.choice([os.path.relpath(target, inside), target]))
 
     copy, original = (rng.choice(folders) / "rules.mk" for _ in range(2))
     if original.exists() and not copy.exists():
-        rng.choice([os.link, os.symlink])(original.absolute(), copy)
+        rng.choice([os.link, os.symlink])(original, copy)
 
 
-def run(command, top):
-    done = subprocess.run([PROGRAM, command, top], capture_output=True, text=True)
-    assert done.returncode == (1 if done.stderr else 0), done
-    assert all(line.endswith("part of a loop") for line in done.stderr.splitlines()), done
+def add_trouble(rng, folders):
+    folder = rng.choice(folders)
+    file = folder / "rules.mk"
+    missing = [other / "rules.mk" for other in folders if not os.path.lexists(other / "rules.mk")]
+    kind = rng.choice(["text", "broken file", "foreign file", "bad alias", "not surveyed"])
+    if kind == "text":
+        file.write_bytes(rng.choice(UNREADABLE))
+    elif kind == "broken file" and missing:
+        file.unlink(missing_ok=True)
+        file.symlink_to(rng.choice(missing))
+    elif kind == "foreign file":
+        file.unlink(missing_ok=True)
+        file.symlink_to(OUTSIDE / "rules.mk")
+    elif kind == "bad alias":
+        (folder / "bad").symlink_to(rng.choice(["nothing", OUTSIDE]))
+    elif kind == "not surveyed":
+        skipped = folder / rng.choice(["keymaps", ".hidden"])
+        skipped.mkdir()
+        (skipped / "rules.mk").write_text("MCU = keymap\n")
+
+
+def contents(file):
+    return file.read_bytes() if file.exists() else None
+
+
+class Walk:
+    """The boards and unreadable branches, as NOTES.md defines them. It never runs the program."""
+
+    def __init__(self, top):
+        self.top = top
+        self.boards = {}  # each board's heading, and the path to it if its settings can be known
+        self.problems = set()
+        self.frozen = set()  # the folders above or in an unreadable branch
+        self.visit(top, [top])
+
+    def is_inside(self, path):
+        return path.exists() and Path(os.path.realpath(path)).is_relative_to(self.top)
+
+    def is_unreadable(self, file):
+        return os.path.lexists(file) and (not self.is_inside(file) or contents(file) in UNREADABLE)
+
+    def note(self, path, chain):
+        self.problems.add(str(path.relative_to(self.top)))
+        self.frozen.update(chain)
+
+    def visit(self, path, chain):
+        folder, found_before = chain[-1], len(self.boards)
+        for entry in folder.iterdir():
+            if entry.name == "rules.mk":
+                if self.is_unreadable(entry):
+                    self.note(entry, chain)
+            elif entry.name not in ["keyboard.json", "keymaps", ".hidden"]:
+                if self.is_inside(entry) and entry.resolve() not in chain:
+                    self.visit(path / entry.name, chain + [entry.resolve()])
+                else:
+                    self.note(entry, chain)
+
+        is_deepest = len(self.boards) == found_before
+        if (folder / "keyboard.json").exists() or (is_deepest and os.path.lexists(folder / "rules.mk")):
+            alias = "" if path == folder else f" (alias of {folder.relative_to(self.top)})"
+            is_known = not any(self.is_unreadable(above / "rules.mk") for above in chain)
+            self.boards[f"{path.relative_to(self.top)}{alias}"] = path if is_known else None
+            if not is_known:
+                self.frozen.update(chain)
+
+
+def run(command, walk):
+    done = subprocess.run([PROGRAM, command, walk.top], capture_output=True, encoding="utf-8")
+    reported = [re.match("settings-tree: can't read (.*?): ", line)[1] for line in done.stderr.splitlines()]
+    assert sorted(reported) == sorted(walk.problems), (done, walk.problems)
+    assert done.returncode == (1 if walk.problems else 0), done
     return done.stdout
 
 
-def shown(top):
+def shown(walk):
     boards = {}
-    for section in filter(None, run("show", top).split("\n\n")):
+    for section in filter(None, run("show", walk).split("\n\n")):
+        heading, *rows = section.splitlines()
+        assert heading not in boards, heading
         settings = re.findall(r"^  (\w+) \S?= ?(.*?)(?: *\(.*\))?$", section, re.M)
-        boards[section.split()[0]] = {key: value.split() for key, value in settings}
+        is_known = rows != ["  unknown: a settings file can't be read"]
+        boards[heading] = {key: value.split() for key, value in settings} if is_known else None
     return boards
 
 
 def ask_make(top, board):
-    folders = [top / folder for folder in [*reversed(Path(board).parents), board]]
-    makefile = "".join(f"-include {folder}/rules.mk\n" for folder in folders)
+    folders = [folder for folder in [*reversed(board.parents), board] if folder.is_relative_to(top)]
+    makefile = "".join(f"-include {os.path.relpath(folder)}/rules.mk\n" for folder in folders)
     makefile += "".join(f"$(info {key} $(origin {key}) $({key}))\n" for key in KEYS) + "all: ;@:\n"
     printed = subprocess.check_output(
         ["make", "-rsf", "-"], input=makefile, text=True, env={"PATH": os.environ["PATH"]})
@@ -69,29 +144,44 @@ def ask_make(top, board):
     return {key: words for key, origin, *words in rows if origin != "undefined"}
 
 
+def made(walk):
+    return {heading: path and ask_make(walk.top, path) for heading, path in walk.boards.items()}
+
+
 def line_count(folders):
-    files = [folder / "rules.mk" for folder in folders]
-    return sum(len(file.read_text().splitlines()) for file in files if file.exists())
+    files = [contents(folder / "rules.mk") or b"" for folder in folders]
+    return sum(len(file.removeprefix("\ufeff".encode()).splitlines()) for file in files)
 
 
-shortened = 0
-for seed in range(150):
-    rng, top, folders = random.Random(seed), Path(f"tree{seed}"), []
+OUTSIDE.mkdir()
+(OUTSIDE / "rules.mk").write_text("MCU = foreign\n")
+reached = Counter()
+for seed in range(400):
+    rng, top, folders = random.Random(seed), Path(f"tree{seed}").resolve(), []
     grow(rng, top, 3, folders)
     add_links(rng, folders)
-    boards, lines_before = shown(top), line_count(folders)
-    assert boards == {board: ask_make(top, board) for board in boards}, seed
+    if seed >= 150:
+        add_trouble(rng, folders)
 
-    patch = run("patch", top)
+    walk = Walk(top)
+    boards, lines_before = made(walk), line_count(folders)
+    frozen = {folder: contents(folder / "rules.mk") for folder in walk.frozen}
+    assert shown(walk) == boards, seed
+
+    patch = run("patch", walk)
     if not patch:
         continue
 
     tool = ["git", "apply", "--whitespace=nowarn"] if seed % 2 else ["patch", "-sp1", "--batch"]
-    subprocess.run(tool, cwd=top, input=patch, text=True, check=True)
-    assert boards == {board: ask_make(top, board) for board in boards}, seed
-    assert shown(top) == boards, seed
+    subprocess.run(tool, cwd=top, input=patch, encoding="utf-8", check=True)
+    assert frozen == {folder: contents(folder / "rules.mk") for folder in frozen}, seed
+    assert made(Walk(top)) == boards, seed
+    assert shown(walk) == boards, seed
     assert line_count(folders) < lines_before, seed
-    assert run("patch", top) == "", seed
-    shortened += 1
+    assert run("patch", walk) == "", seed
+    reached["shortened"] += 1
+    reached["with an alias"] += any("alias of" in heading for heading in boards)
+    reached["with an unknown board"] += None in boards.values()
 
-assert shortened > 100, shortened
+assert reached["shortened"] > 270, reached
+assert reached["with an alias"] > 100 and reached["with an unknown board"] > 50, reached
