@@ -3,7 +3,7 @@
 import ./disk { FolderId }
 import ./rules { RulesFile }
 import ./settings { Setting, final_value, value_in }
-import ./tree { Tree, read_along, rules_along }
+import ./tree { Chain, Tree, ends_unread, is_board, is_readable, read_along, rules_along }
 
 // `before` and `after` have each folder's settings file, by FolderId.
 pub type Proposal {
@@ -37,6 +37,20 @@ pub spec fn has_same_settings(before: [RulesFile], after: [RulesFile], chain: [F
 
 pub spec fn is_untouched(before: [RulesFile], after: [RulesFile], chain: [FolderId]) -> Bool {
   every id in chain { after.get(id) == before.get(id) }
+}
+
+// The promises hold on every path through the folders and aliases, and not just on a list of them.
+pub proof fn no_path_is_left_out(proposal: Proposal, path: Chain) {
+  spec folders = proposal.tree.folders
+  claim if is_board(folders, path) { has_same_settings(proposal.before, proposal.after, path) }
+  claim if ends_unread(folders, path)
+      or (is_board(folders, path) and not is_readable(folders, path)) {
+    is_untouched(proposal.before, proposal.after, path)
+  }
+
+  if is_untouched(proposal.before, proposal.after, path) {
+    prove read_along(proposal.after, path) == read_along(proposal.before, path)
+  }
 }
 
 pub table Breach  | message: LogLine {
