@@ -6,7 +6,7 @@ import ./tree { Tree }
 
 // Each entry is a folder's path and the text of its rules.mk. A few texts mean something else:
 // "board" is a keyboard.json, "-> PATH" an alias, "shared" marks the file as having another name,
-// and "denied" is a folder that can't be listed.
+// "denied" is a folder that can't be listed, and "folder" is one with no files.
 pub fn tree_of(entries: [(Str, Str)]) -> Tree {
   var folders: List<Folder> = [Folder { path: "" }]
   for (path, text) in entries {
@@ -26,6 +26,7 @@ pub fn tree_of(entries: [(Str, Str)]) -> Tree {
 
 fn fill(edit folder: Folder, text: Str) {
   match text {
+    "folder" => {}
     "board" => folder.has_marker = true
     "shared" => folder.is_shared = true
     "denied" => folder.problems.push(Problem { path: folder.path, reason: "denied" })

@@ -1,6 +1,6 @@
 // The promises that a proposal keeps. Whatever plans the changes has to get them past `check`, and
 // only a Proposal is ever printed.
-import ./disk { FolderId }
+import ./disk { Folder, FolderId }
 import ./rules { RulesFile }
 import ./settings { Setting, final_value, value_in }
 import ./tree { Chain, Tree, ends_unread, is_board, is_readable, read_along, rules_along }
@@ -15,6 +15,11 @@ pub type Proposal {
 
   // Every board has the settings that it had, with its lists in the same order.
   claim every board in @tree.boards { has_same_settings(@before, @after, board.chain) }
+
+  // No folder becomes a board, or stops being one, because a file was created.
+  claim every path: Chain {
+    is_board(applied(@tree.folders, @after), path) == is_board(@tree.folders, path)
+  }
 
   // No file changes above a branch that couldn't be read, or for a board whose settings are
   // unknown.
@@ -39,6 +44,19 @@ pub spec fn is_untouched(before: [RulesFile], after: [RulesFile], chain: [Folder
   every id in chain { after.get(id) == before.get(id) }
 }
 
+// What decides which folders are boards, once the files that have text in `after` exist.
+pub spec fn applied(folders: [Folder], after: [RulesFile]) -> [Folder] {
+  range_list(0, min(folders.size, after.size)).map(id => {
+    is_created = folders[id].file_state is :absent and after[id].text.size > 0
+    Folder {
+      path: "",
+      file_state: if is_created { :parsed } else { folders[id].file_state },
+      has_marker: folders[id].has_marker,
+      children: folders[id].children,
+    }
+  })
+}
+
 // The promises hold on every path through the folders and aliases, and not just on a list of them.
 pub proof fn no_path_is_left_out(proposal: Proposal, path: Chain) {
   spec folders = proposal.tree.folders
@@ -53,11 +71,12 @@ pub proof fn no_path_is_left_out(proposal: Proposal, path: Chain) {
   }
 }
 
-pub table Breach  | message: LogLine {
-  changes_a_board | "it would change a board's settings"
-  touches_unread  | "it would edit a file above or in a branch that couldn't be read"
-  touches_shared  | "it would edit a file that has two names"
-  adds_lines      | "it would make the tree longer"
+pub table Breach        | message: LogLine {
+  changes_a_board       | "it would change a board's settings"
+  adds_or_hides_a_board | "it would change which folders are boards"
+  touches_unread        | "it would edit a file above or in a branch that couldn't be read"
+  touches_shared        | "it would edit a file that has two names"
+  adds_lines            | "it would make the tree longer"
 }
 
 pub fn Proposal.check(take tree: Tree, take after: List<RulesFile>) -> Proposal {
@@ -80,7 +99,39 @@ pub fn Proposal.check(take tree: Tree, take after: List<RulesFile>) -> Proposal 
 
   if line_count(after) > line_count(before) { fail Breach.adds_lines }
 
+  if not keeps_boards(tree, after) { fail Breach.adds_or_hides_a_board }
+
   Proposal { tree, before, after }
+}
+
+fn keeps_boards(tree: Tree, after: [RulesFile]) -> Bool {
+  proved require after.size == tree.folders.size
+  claim if result {
+    every path: Chain {
+      is_board(applied(tree.folders, after), path) == is_board(tree.folders, path)
+    }
+  }
+
+  var outlines = List<Folder>()
+  for id, folder in tree.folders {
+    invariant outlines == applied(tree.folders, after)[..id]
+
+    var outline = Folder {
+      path: "",
+      file_state: folder.file_state,
+      has_marker: folder.has_marker,
+      children: folder.children,
+    }
+
+    if folder.file_state is :absent and not after[id].text.is_empty() {
+      outline.file_state = :parsed
+    }
+
+    outlines.push(outline)
+  }
+
+  again = Tree.new(outlines)
+  again.boards == tree.boards and again.unknown_boards == tree.unknown_boards
 }
 
 pub fn line_count(files: [RulesFile]) -> Int { files.sum(file => file.line_count()) }

@@ -46,6 +46,12 @@ test "an edit to a shared file is refused" {
   expect propose(tree, [("a", "A = 1\n")]) fails :touches_shared
 }
 
+test "a new file is refused if it would add a board, or stop a folder from being one" {
+  docs = each("a/docs", "docs")
+  tree = tree_of([("a", "A = 1\nA = 1\n"), (docs, "folder")])
+  expect propose(tree, [("a", "A = 1\n"), (docs, "A = 1\n")]) fails :adds_or_hides_a_board
+}
+
 test "even one more comment is refused" {
   expect propose(tree_of([("a", "A = 1\n")]), [("a", "A = 1\n# why\n")]) fails :adds_lines
 }
