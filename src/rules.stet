@@ -21,6 +21,35 @@ pub type RulesFile {
   pub readonly rules: List<Rule>,
   pub readonly places: List<Place>,
 } where rules.size == places.size
+  // Each rule is what the lines at its place say, and they're in the order of the text.
+  claim every at, place in @places {
+    is_statement(@text.lines(), place.first_line, place.last_line)
+      and read_statement(@text.lines()[place.first_line - 1..place.last_line]) returns some(said)
+      and said.rule == @rules[at]
+  }
+
+  claim every later, place in @places {
+    every earlier in @places[..later] { earlier.last_line < place.first_line }
+  }
+
+  // No line is skipped, unless it's blank or a comment.
+  claim @text.lines().size == 0 or not @text.lines()[@text.lines().size - 1].ends_with("\\")
+  claim every last in 1..=@text.lines().size {
+    every first in 1..=last {
+      if is_statement(@text.lines(), first, last) {
+        read_statement(@text.lines()[first - 1..last]) returns none
+          or any place in @places { place.first_line == first and place.last_line == last }
+      }
+    }
+  }
+
+// Whether these lines, counted from 1, are all that backslashes join into one.
+spec fn is_statement(lines: [Str], first: Int, last: Int) -> Bool {
+  1 <= first <= last <= lines.size
+    and (first == 1 or not lines[first - 2].ends_with("\\"))
+    and (every line in lines[first - 1..last - 1] { line.ends_with("\\") })
+    and not lines[last - 1].ends_with("\\")
+}
 
 pub table Fault      | message: Str {
   not_assignment     | "isn't a plain assignment"
@@ -39,38 +68,73 @@ pub fn RulesFile.empty() -> RulesFile { RulesFile { text: "", rules: [], places:
 // Fails at the first line that isn't understood. Skipping it wouldn't be safe, since a condition or
 // an include may read or change any setting.
 pub fn RulesFile.parse(text: Str) -> RulesFile {
-  var rules = List<Rule>(), places = List<Place>(), joined = "", first_line = 1
+  claim if succeeds { result.text == text }
+
+  var rules = List<Rule>(), places = List<Place>(), first_line = 1
   lines = text.lines()
   for index, line in lines {
+    invariant 1 <= first_line <= index + 1 and rules.size == places.size
+    invariant first_line == 1 or not lines[first_line - 2].ends_with("\\")
+    invariant every joined in lines[first_line - 1..index] { joined.ends_with("\\") }
+    invariant index < lines.size or first_line == index + 1
+    invariant every at, place in places {
+      is_statement(lines, place.first_line, place.last_line)
+        and place.last_line < first_line
+        and read_statement(lines[place.first_line - 1..place.last_line]) returns some(said)
+        and said.rule == rules[at]
+    }
+
+    invariant every later, place in places {
+      every earlier in places[..later] { earlier.last_line < place.first_line }
+    }
+
+    invariant every last in 1..=index {
+      every first in 1..=last {
+        if is_statement(lines, first, last) {
+          read_statement(lines[first - 1..last]) returns none
+            or any place in places { place.first_line == first and place.last_line == last }
+        }
+      }
+    }
+
     last_line = index + 1
 
     // make drops the line break after one, so even a comment would swallow the next line.
     if line.has(0) { fail SyntaxError { line: last_line, fault: :nul_byte } }
 
-    if line.strip_suffix("\\") is some(start) {
-      if start.ends_with("\\") or last_line == lines.size {
+    if line.ends_with("\\") {
+      if line.ends_with("\\\\") or last_line == lines.size {
         fail SyntaxError { line: last_line, fault: :stray_backslash }
       }
 
-      join_line(edit joined, start)
       continue
     }
 
-    join_line(edit joined, line)
-    (code, comment) = joined.cut('#')
-    if not is_space(code) {
-      rules.push(parse_rule(code.trim()) catch fault {
-        fail SyntaxError { line: first_line, fault }
-      })
-
-      places.push(Place { first_line, last_line, comment: (comment else "").trim() })
+    statement = read_statement(lines[first_line - 1..last_line]) catch fault {
+      fail SyntaxError { line: first_line, fault }
     }
 
-    joined.clear()
+    if statement is some(assignment) {
+      rules.push(assignment.rule)
+      places.push(Place { first_line, last_line, comment: assignment.comment })
+    }
+
     first_line = last_line + 1
   }
 
   RulesFile { text, rules, places }
+}
+
+data Assignment { rule: Rule, comment: Text }
+
+// Reads lines that backslashes join into one. Returns none if that's blank or only a comment.
+fn read_statement(lines: [Str]) -> Assignment? {
+  var joined = ""
+  for line in lines { join_line(edit joined, line.strip_suffix("\\") else line) }
+
+  (code, comment) = joined.cut('#')
+  if is_space(code) { return none }
+  Assignment { rule: parse_rule(code.trim()), comment: (comment else "").trim() }
 }
 
 // This isn't `is_blank`, since to make, a no-break space is a letter like any other.
