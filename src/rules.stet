@@ -43,6 +43,11 @@ pub type RulesFile {
     }
   }
 
+// Whether this rule is written in the file, beginning on this line.
+pub spec fn RulesFile.has_rule(self, rule: Rule, line: Int) -> Bool {
+  any at, place in @places { place.first_line == line and @rules[at] == rule }
+}
+
 // Whether these lines, counted from 1, are all that backslashes join into one.
 spec fn is_statement(lines: [Str], first: Int, last: Int) -> Bool {
   1 <= first <= last <= lines.size

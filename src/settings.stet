@@ -70,6 +70,6 @@ pub proof fn sources_explain_the_value(rules: [Rule], key: Text) {
   }
 }
 
-spec fn words_at(rules: [Rule], at: Int) -> [Text] {
+pub spec fn words_at(rules: [Rule], at: Int) -> [Text] {
   if 0 <= at < rules.size { rules[at].words } else { [] }
 }

@@ -1,8 +1,8 @@
 // Lists boards' final settings, and the line that each value came from.
 import printf { replace_control_chars }
-import ./rules { Rule, RulesFile }
-import ./settings
-import ./tree { Board, Tree, rules_along }
+import ./origins { Origin, trace_settings }
+import ./rules { RulesFile }
+import ./tree { Board, Tree }
 
 // Whether `name` is one of `wanted` or is below one. Wanting nothing in particular means all.
 pub fn is_selected(name: Str, wanted: [Text]) -> Bool {
@@ -38,26 +38,24 @@ fn heading(tree: Tree, board: Board) -> Text {
 }
 
 fn describe(tree: Tree, files: [RulesFile], board: Board) -> Text {
-  rules = rules_along(files, board.chain)
-  origins = board.chain.flat_map(id => {
-    path = tree.folders[id].file_path()
-    files[id].places.map(place => "{path}:{place.first_line}")
-  })
-
-  final = settings.resolve(rules)
   var text = line(heading(tree, board))
-  for key in final.keys().sorted() {
-    setting = final[key]
-    whole = Rule { key, operator: setting.operator, words: setting.words }.text()
-    if setting.sources is [only] {
-      text.add(line("  {whole}  ({origins[only]})"))
+  for setting in trace_settings(files, board.chain) {
+    whole = setting.whole.text()
+    if setting.origins is [only] {
+      text.add(line("  {whole}  ({location(tree, only)})"))
     } else {
       text.add(line("  {whole}"))
-      for at in setting.sources { text.add(line("      {rules[at].text()}  ({origins[at]})")) }
+      for origin in setting.origins {
+        text.add(line("      {origin.rule.text()}  ({location(tree, origin)})"))
+      }
     }
   }
 
   text
+}
+
+fn location(tree: Tree, origin: Origin) -> Text {
+  "{tree.folders[origin.folder].file_path()}:{origin.line}"
 }
 
 // Names and values come from strangers, so they mustn't reach a terminal as they are.
