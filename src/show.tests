@@ -1,0 +1,70 @@
+// Compares all that `show` prints for random trees with a model that reads the files' text itself.
+import ./worlds { Lines, Twists, world }
+
+data Source { key: Text, operator: Text, words: List<Text>, place: Text }
+
+// A line that ends in a backslash goes on, and is named by the number of its first part.
+fn assignments(path: Str, text: Str) -> List<Source> {
+  var found = List<Source>(), number = 1
+  for joined in text.replace("\\\n", "\u{0}").split('\n') {
+    words = joined.replace("\u{0}", " ").cut('#').0.words().map(word => "{word}")
+    if words is [key, operator, ..] {
+      file = "{path}/rules.mk".trim_prefix("/")
+      found.push(Source { key, operator, words: copy words[2..], place: "{file}:{number}" })
+    }
+
+    number += 1 + joined.count("\u{0}")
+  }
+
+  found
+}
+
+// A value starts at the last `=`, or else at the key's first line, and takes every later `+=`.
+fn sources(lines: [Source]) -> List<Source> {
+  start = lines.find_last_where(source => source.operator == "=") else 0
+  [lines[start]] + lines[start + 1..].filter(source => source.operator == "+=")
+}
+
+fn spelled(first: Source, words: [Text]) -> Text {
+  "{first.key} {first.operator} {words.join(" ")}".trim()
+}
+
+fn expected(tree: Tree, board: Board) -> Text {
+  lines = board.chain.flat_map(id => assignments(tree.folders[id].path, tree.folders[id].file.text))
+  var text = ""
+  for key in ["K", "L"] {
+    own = lines.filter(source => source.key == key)
+    if own.is_empty() { continue }
+
+    used = sources(own)
+    named = used.map(source => "{spelled(source, source.words)}  ({source.place})\n")
+    if named is [only] {
+      text.add("  {only}")
+    } else {
+      text.add("  {spelled(used[0], used.flat_map(source => source.words))}\n")
+      for part in named { text.add("      {part}") }
+    }
+  }
+
+  text
+}
+
+test "every value is printed with the files and lines that it came from" (
+  common: [Lines; 4],
+  own: [Lines?; 12],
+  twists: Twists,
+) {
+  tree = world(common, own, twists)
+  var printed = Map<Text, Text>()
+  for section in show(tree, []).split_text("\n\n") {
+    [first, ..] = section.lines() else continue
+    printed[first.cut(' ').0] = section.lines()[1..].map(row => "{row}\n").join("")
+  }
+
+  var wanted = Map.of(tree.boards, board => (board.name, expected(tree, board)))
+  for board in tree.unknown_boards {
+    wanted[board.name] = "  unknown: a settings file can't be read\n"
+  }
+
+  expect printed == wanted
+}

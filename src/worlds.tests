@@ -1,0 +1,66 @@
+// Random trees, for tests to draw.
+import ./helpers { tree_of }
+import ./tree { Tree }
+
+pub table Spot | path: Str {
+  top          | ""
+  m            | "m"
+  m_p          | "m/p"
+  m_p_1        | "m/p/1"
+  m_p_2        | "m/p/2"
+  m_p_3        | "m/p/3"
+  m_q          | "m/q"
+  m_q_1        | "m/q/1"
+  m_q_2        | "m/q/2"
+  n            | "n"
+  n_p          | "n/p"
+  n_q          | "n/q"
+}
+
+pub table Line | text: Str {
+  set_a        | "K = a\n"
+  set_b        | "K = b # why\n"
+  set_a_x      | "K = a \\\n  x\n"
+  set_none     | "K =\n"
+  add_x        | "K += x\n"
+  add_y        | "K += y\n"
+  default      | "K ?= b\n"
+  other        | "L = a\n"
+  comment      | "# note\n"
+  windows      | "\r\nL += y\r\n"
+}
+
+pub type Twist =
+  | marker(Spot)
+  | alias(inside: Spot, target: Spot)
+  | denied(Spot)
+  | garbled(Spot)
+  | is_shared(Spot)
+
+pub type Lines = List<Line> where it.size <= 3
+pub type Twists = List<Twist> where it.size <= 4
+
+// Each folder has the lines that its level shares, so that there's much to lift, or else its own.
+pub fn world(common: [Lines; 4], own: [Lines?; 12], twists: [Twist]) -> Tree {
+  var entries = List<(Text, Text)>()
+  for spot in Spot.all {
+    depth = if spot is :top { 0 } else { spot.path.count("/") + 1 }
+    lines = own[Int(spot)] else common[depth]
+    var text = lines.map(line => line.text).join("")
+    if twists.has(:garbled(spot)) { text.add("include x\n") }
+    if not text.is_empty() { entries.push((spot.path, text)) }
+  }
+
+  for at, twist in twists {
+    match twist {
+      :marker(spot) => entries.push((spot.path, "board"))
+      :alias(inside, target) =>
+        entries.push(("{inside.path}/alias{at}".trim_prefix("/"), "-> {target.path}"))
+      :denied(spot) => entries.push((spot.path, "denied"))
+      :is_shared(spot) => entries.push((spot.path, "shared"))
+      :garbled(_) => {}
+    }
+  }
+
+  tree_of(entries.map(((path, text)) => (path[..], text[..])))
+}
