@@ -17,6 +17,14 @@ pub data Edit {
   comment: Text = "",  // what to write after an inserted rule
 }
 
+// The line that's removed, or that the new one goes before.
+pub fn Edit.line(self) -> Int {
+  match @action {
+    :remove(place) => place.first_line
+    :insert(before_line) => before_line
+  }
+}
+
 // Returns the edits in the order of their folders.
 pub fn edits_of(draft: Draft, files: [RulesFile], layout: Layout) -> List<Edit> {
   var edits = List<Edit>()

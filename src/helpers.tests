@@ -59,7 +59,7 @@ fn folder_at(edit folders: List<Folder>, path: Str) -> FolderId {
 
 // Plans a tree, and returns the new text of each file that changes, by its folder's path.
 pub fn changes(entries: [(Str, Str)]) -> List<(Text, Text)> {
-  proposal = plan(tree_of(entries)).proposal
+  proposal = plan(tree_of(entries))
   var changed = List<(Text, Text)>()
   for id, file in proposal.after {
     if file != proposal.before[id] { changed.push((proposal.tree.folders[id].path, file.text)) }

@@ -33,7 +33,7 @@ fn output_of(command: Command, tree: Tree) -> List<u8> {
       show.show(tree, wanted).into_bytes()
     }
     :propose(_) => report(plan(tree)).into_bytes()
-    :patch(_) => patch(plan(tree).proposal)
+    :patch(_) => patch(plan(tree))
   }
 }
 

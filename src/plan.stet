@@ -8,10 +8,7 @@ import ./redundant { drop_redundant }
 import ./rules { RulesFile }
 import ./tree { Tree }
 
-// The edits are in the order of their keys, and the proposal is what they add up to.
-pub data Plan { edits: List<Edit>, proposal: Proposal }
-
-pub fn plan(take tree: Tree) -> Plan {
+pub fn plan(take tree: Tree) -> Proposal {
   layout = Layout.new(tree)
   var files = tree.files(), drafts = drafts_of(files), edits = List<Edit>()
   for edit draft in drafts {
@@ -25,11 +22,9 @@ pub fn plan(take tree: Tree) -> Plan {
     }
   }
 
-  proposal = Proposal.check(tree, files) catch breach {
+  Proposal.check(tree, files, edits) catch breach {
     panic("the planner made a proposal that was refused, since {breach.message}")
   }
-
-  Plan { edits, proposal }
 }
 
 // One gain can make way for another, so this goes on until a round gains nothing.

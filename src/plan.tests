@@ -30,7 +30,7 @@ test "no board changes, nothing unread is touched, and the tree doesn't grow" (
 ) {
   tree = world(common, own, twists)
   before = tree.files()
-  after = plan(tree).proposal.after
+  after = plan(tree).after
   for board in tree.boards {
     expect model(after, board.chain, none) == model(before, board.chain, none)
     expect model(after, board.chain, "built in") == model(before, board.chain, "built in")
@@ -54,7 +54,7 @@ test "once it's applied, the boards are the same ones and nothing is left to pro
 ) {
   tree = world(common, own, twists)
   var folders = copy tree.folders
-  for id, file in plan(tree).proposal.after {
+  for id, file in plan(tree).after {
     if file == folders[id].file { continue }
     folders[id].file = file
     folders[id].file_state = :parsed

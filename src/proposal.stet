@@ -1,17 +1,24 @@
 // The promises that a proposal keeps. Whatever plans the changes has to get them past `check`, and
 // only a Proposal is ever printed.
 import ./disk { Folder, FolderId }
+import ./edits { Edit }
+import ./replay { explains, is_explained }
 import ./rules { RulesFile }
 import ./settings { Setting, final_value, value_in }
 import ./tree { Chain, Tree, ends_unread, is_board, is_readable, read_along, rules_along }
 
-// `before` and `after` have each folder's settings file, by FolderId.
+// `before` and `after` have each folder's settings file, by FolderId. The edits are in the order of
+// their keys.
 pub type Proposal {
   pub readonly tree: Tree,
   pub readonly before: List<RulesFile>,
   pub readonly after: List<RulesFile>,
+  pub readonly edits: List<Edit>,
 }
   claim @before == @tree.folders.map(folder => folder.file) and @after.size == @before.size
+
+  // The edits that `propose` lists are the change that `patch` makes.
+  claim is_explained(@before, @after, @edits)
 
   // Every board has the settings that it had, with its lists in the same order.
   claim every board in @tree.boards { has_same_settings(@before, @after, board.chain) }
@@ -77,11 +84,18 @@ pub table Breach        | message: LogLine {
   touches_unread        | "it would edit a file above or in a branch that couldn't be read"
   touches_shared        | "it would edit a file that has two names"
   adds_lines            | "it would make the tree longer"
+  misstated             | "its edits aren't the change that it makes"
 }
 
-pub fn Proposal.check(take tree: Tree, take after: List<RulesFile>) -> Proposal {
+pub fn Proposal.check(
+  take tree: Tree,
+  take after: List<RulesFile>,
+  take edits: List<Edit>,
+) -> Proposal {
   require after.size == tree.folders.size
-  claim if succeeds { result.tree == old tree and result.after == old after }
+  claim if succeeds {
+    result.tree == old tree and result.after == old after and result.edits == old edits
+  }
 
   before = tree.files()
   if not tree.boards.all(board => keeps_settings(before, after, board.chain)) {
@@ -100,8 +114,9 @@ pub fn Proposal.check(take tree: Tree, take after: List<RulesFile>) -> Proposal 
   if line_count(after) > line_count(before) { fail Breach.adds_lines }
 
   if not keeps_boards(tree, after) { fail Breach.adds_or_hides_a_board }
+  if not explains(before, after, edits) { fail Breach.misstated }
 
-  Proposal { tree, before, after }
+  Proposal { tree, before, after, edits }
 }
 
 fn keeps_boards(tree: Tree, after: [RulesFile]) -> Bool {

@@ -1,14 +1,19 @@
 import ./helpers { tree_of }
 
-// Checks a proposal to give these folders' files these texts.
+// Checks a proposal to give these folders' files these texts, by replacing every rule in them.
 fn propose(tree: Tree, texts: [(Str, Str)]) -> Proposal {
-  var after = tree.files()
+  var after = tree.files(), edits = List<Edit>()
   for (path, text) in texts {
-    id = tree.folders.find_where(folder => folder.path == path) else panic("no such folder")
-    after[id] = RulesFile.parse(text)
+    folder = tree.folders.find_where(other => other.path == path) else panic("no such folder")
+    for at, rule in after[folder].rules {
+      edits.push(Edit { folder, rule, action: :remove(after[folder].places[at]) })
+    }
+
+    after[folder] = RulesFile.parse(text)
+    for rule in after[folder].rules { edits.push(Edit { folder, rule, action: :insert(1) }) }
   }
 
-  Proposal.check(tree, after)
+  Proposal.check(tree, after, edits)
 }
 
 test "a lift that changes no board is accepted" {
@@ -54,4 +59,23 @@ test "a new file is refused if it would add a board, or stop a folder from being
 
 test "even one more comment is refused" {
   expect propose(tree_of([("a", "A = 1\n")]), [("a", "A = 1\n# why\n")]) fails :adds_lines
+}
+
+test "edits are refused unless they're just the change that's made" {
+  tree = tree_of([("", "A = 1\nS += x\nA = 1\n")])
+  file = tree.folders[0].file
+  after: List<RulesFile> = [RulesFile.parse("A = 1\nS += x\n")]
+  removal = Edit { folder: 0, rule: file.rules[2], action: :remove(file.places[2]) }
+  expect Proposal.check(tree, after, [removal]) succeeds
+
+  wrong: List<List<Edit>> = [
+    [],
+    [Edit { ..removal, action: :remove(file.places[0]) }],  // the same rule, on another line
+    [Edit { ..removal, rule: file.rules[1] }],
+    [Edit { ..removal, folder: 1 }],
+    [removal, Edit { ..removal, action: :insert(1) }],
+    [removal, Edit { ..removal, action: :insert(9) }],
+  ]
+
+  for edits in wrong { expect Proposal.check(tree, after, edits) fails :misstated }
 }

@@ -1,15 +1,14 @@
-// Explains a plan to a maintainer, key by key.
+// Explains a proposal to a maintainer, key by key.
 import ./disk { Folder }
 import ./edits { Edit }
-import ./plan { Plan }
 import ./proposal { Proposal, line_count }
 import ./show { line }
 
-pub fn report(plan: Plan) -> Text {
+pub fn report(proposal: Proposal) -> Text {
   var text = ""
-  for key, edits in plan.edits.group_by(change => change.rule.key) {
+  for key, edits in proposal.edits.group_by(change => change.rule.key) {
     text.add(line(key))
-    folders = plan.proposal.tree.folders
+    folders = proposal.tree.folders
     for change in edits.sorted_by(change => folders[change.folder].path.split('/').list()) {
       text.add(line("  {describe(change, folders)}"))
     }
@@ -17,15 +16,15 @@ pub fn report(plan: Plan) -> Text {
     text.add("\n")
   }
 
-  text + summary(plan.proposal)
+  text + summary(proposal)
 }
 
 fn describe(change: Edit, folders: [Folder]) -> Text {
   path = folders[change.folder].file_path()
   rule = change.rule.text()
   match (change.action, change.counterparts) {
-    (:remove(place), []) => "- {path}:{place.first_line}: {rule}  (not needed)"
-    (:remove(place), [_, ..]) => "- {path}:{place.first_line}: {rule}  (moves up)"
+    (:remove(_), []) => "- {path}:{change.line()}: {rule}  (not needed)"
+    (:remove(_), [_, ..]) => "- {path}:{change.line()}: {rule}  (moves up)"
     (:insert(_), []) => "+ {path}: {rule}  (exception)"
     (:insert(_), lower) =>
       "+ {path}: {rule}  (replaces {lower.size.with_noun("line", "lines")} below)"

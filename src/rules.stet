@@ -185,3 +185,11 @@ pub fn Rule.text(self) -> Text {
 
 // Counts every line, even a blank one, a comment or a last one that has no line break.
 pub fn RulesFile.line_count(self) -> Size { @text.lines().size }
+
+// The position of the rule that begins on this line.
+pub fn RulesFile.position_of(self, line: Int) -> Size? {
+  claim result == @places.find_where(place => place.first_line == line)
+
+  at = @places.partition_point(place => place.first_line < line)
+  if at < @places.size and @places[at].first_line == line { at } else { none }
+}

@@ -1,0 +1,88 @@
+// Checks that a list of edits, as `propose` prints them, is just what turns some files into others.
+// It works on the rules, and shares nothing with the code that rewrites the text.
+import ./edits { Edit }
+import ./rules { Rule, RulesFile }
+
+// Each edit applies, each file has the rules that its edits leave, and no other file changes.
+pub spec fn is_explained(before: [RulesFile], after: [RulesFile], edits: [Edit]) -> Bool {
+  after.size == before.size
+    and (every change in edits {
+      change.folder < before.size and applies(before[change.folder], change)
+    })
+    and every id, file in before {
+      is_result(file, after[id], edits.filter(change => change.folder == id))
+    }
+}
+
+// A removal names a line on which that very rule is written.
+pub spec fn applies(file: RulesFile, change: Edit) -> Bool {
+  1 <= change.line() <= file.line_count() + 1
+    and (change.action is :insert(_) or file.has_rule(change.rule, change.line()))
+}
+
+pub spec fn is_result(before: RulesFile, after: RulesFile, edits: [Edit]) -> Bool {
+  if edits.size == 0 { return after == before }
+  after.rules == edited_rules(before, edits, before.line_count() + 1)
+}
+
+// The rules up to a line: at each, those that are inserted, and then its own unless that's removed.
+pub spec fn edited_rules(file: RulesFile, edits: [Edit], line: Int) -> [Rule] {
+  if line < 1 { return [] }
+
+  here = edits.filter(change => change.line() == line)
+  inserted = here.filter(change => change.action is :insert(_)).map(change => change.rule)
+  earlier = edited_rules(file, edits, line - 1) + inserted
+  at = file.places.find_where(place => place.first_line == line) else return earlier
+  if here.any(change => change.action is :remove(_)) { earlier } else { earlier + [file.rules[at]] }
+}
+
+pub fn explains(before: [RulesFile], after: [RulesFile], edits: [Edit]) -> Bool {
+  proved require after.size == before.size
+  claim if result { is_explained(before, after, edits) }
+
+  if not edits.all(
+    change => change.folder < before.size and can_apply(before[change.folder], change)
+  ) {
+    return false
+  }
+
+  by_folder = edits.group_by(change => change.folder)
+  for id, file in before {
+    invariant every done, earlier in before[..id] {
+      is_result(earlier, after[done], edits.filter(change => change.folder == done))
+    }
+
+    if by_folder.get(id) is some(own) {
+      if after[id].rules != replay(file, own) { return false }
+    } else if after[id] != file {
+      return false
+    }
+  }
+
+  true
+}
+
+fn can_apply(file: RulesFile, change: Edit) -> Bool {
+  claim if result { applies(file, change) }
+
+  if change.action is :insert(line) { return 1 <= line <= file.line_count() + 1 }
+  file.position_of(change.line()) is some(at) and file.rules[at] == change.rule
+}
+
+fn replay(file: RulesFile, edits: [Edit]) -> List<Rule> {
+  claim result == edited_rules(file, edits, file.line_count() + 1)
+
+  by_line = edits.group_by(change => change.line())
+  var rules = List<Rule>()
+  for line in 1..file.line_count() + 2 {
+    invariant rules == edited_rules(file, edits, line - 1)
+
+    here = by_line.get(line) else []
+    prove here == edits.filter(change => change.line() == line)
+    rules.append(here.filter(change => change.action is :insert(_)).map(change => change.rule))
+    at = file.position_of(line) else continue
+    if not here.any(change => change.action is :remove(_)) { rules.push(file.rules[at]) }
+  }
+
+  rules
+}
