@@ -1,23 +1,5 @@
 // Compares all that `show` prints for random trees with a model that reads the files' text itself.
-import ./worlds { Lines, Twists, world }
-
-data Source { key: Text, operator: Text, words: List<Text>, place: Text }
-
-// A line that ends in a backslash goes on, and is named by the number of its first part.
-fn assignments(path: Str, text: Str) -> List<Source> {
-  var found = List<Source>(), number = 1
-  for joined in text.replace("\\\n", "\u{0}").split('\n') {
-    words = joined.replace("\u{0}", " ").cut('#').0.words().map(word => "{word}")
-    if words is [key, operator, ..] {
-      file = "{path}/rules.mk".trim_prefix("/")
-      found.push(Source { key, operator, words: copy words[2..], place: "{file}:{number}" })
-    }
-
-    number += 1 + joined.count("\u{0}")
-  }
-
-  found
-}
+import ./worlds { Lines, Source, Twists, assignments, file_in, world }
 
 // A value starts at the last `=`, or else at the key's first line, and takes every later `+=`.
 fn sources(lines: [Source]) -> List<Source> {
@@ -25,23 +7,22 @@ fn sources(lines: [Source]) -> List<Source> {
   [lines[start]] + lines[start + 1..].filter(source => source.operator == "+=")
 }
 
-fn spelled(first: Source, words: [Text]) -> Text {
-  "{first.key} {first.operator} {words.join(" ")}".trim()
-}
-
 fn expected(tree: Tree, board: Board) -> Text {
-  lines = board.chain.flat_map(id => assignments(tree.folders[id].path, tree.folders[id].file.text))
+  lines = board.chain.flat_map(
+    id => assignments(file_in(tree.folders[id].path), tree.folders[id].file.text)
+  )
   var text = ""
   for key in ["K", "L"] {
     own = lines.filter(source => source.key == key)
     if own.is_empty() { continue }
 
     used = sources(own)
-    named = used.map(source => "{spelled(source, source.words)}  ({source.place})\n")
+    named = used.map(source => "{source.text()}  ({source.place})\n")
     if named is [only] {
       text.add("  {only}")
     } else {
-      text.add("  {spelled(used[0], used.flat_map(source => source.words))}\n")
+      whole = Source { ..used[0], words: used.flat_map(source => source.words) }
+      text.add("  {whole.text()}\n")
       for part in named { text.add("      {part}") }
     }
   }

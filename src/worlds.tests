@@ -64,3 +64,25 @@ pub fn world(common: [Lines; 4], own: [Lines?; 12], twists: [Twist]) -> Tree {
 
   tree_of(entries.map(((path, text)) => (path[..], text[..])))
 }
+
+pub data Source { key: Text, operator: Text, words: List<Text>, place: Text }
+
+// Reads one of these trees' files without the real parser.
+// A line that ends in a backslash goes on, and is named by the number of its first part.
+pub fn assignments(file: Str, text: Str) -> List<Source> {
+  var found = List<Source>(), number = 1
+  for joined in text.replace("\\\n", "\u{0}").split('\n') {
+    words = joined.replace("\u{0}", " ").cut('#').0.words().map(word => "{word}")
+    if words is [key, operator, ..] {
+      found.push(Source { key, operator, words: copy words[2..], place: "{file}:{number}" })
+    }
+
+    number += 1 + joined.count("\u{0}")
+  }
+
+  found
+}
+
+pub fn Source.text(self) -> Text { "{@key} {@operator} {@words.join(" ")}".trim() }
+
+pub fn file_in(folder: Str) -> Text { "{folder}/rules.mk".trim_prefix("/") }
