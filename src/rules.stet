@@ -184,7 +184,28 @@ pub fn Rule.text(self) -> Text {
 }
 
 // Counts every line, even a blank one, a comment or a last one that has no line break.
-pub fn RulesFile.line_count(self) -> Size { @text.lines().size }
+pub fn RulesFile.line_count(self) -> Size {
+  claim result == counted_lines(@text.bytes) or (@text == "\u{feff}" and result == 0)
+
+  proof one_line_per_break(@text.bytes)
+  @text.lines().size
+}
+
+spec fn counted_lines(text: [u8]) -> Int {
+  text.count_of('\n') + if text.size == 0 or text[text.size - 1] == '\n' { 0 } else { 1 }
+}
+
+proof fn one_line_per_break(text: [u8]) {
+  claim text.line_list().size == counted_lines(text)
+  decreases text.size
+
+  end = text.find_or_end('\n')
+  if end < text.size {
+    one_line_per_break(text[end + 1..])
+    prove text == text[..end] + ['\n'] + text[end + 1..]
+    prove text[..end].count_of('\n') == 0
+  }
+}
 
 // The position of the rule that begins on this line.
 pub fn RulesFile.position_of(self, line: Int) -> Size? {
