@@ -40,32 +40,52 @@ pub fn explains(before: [RulesFile], after: [RulesFile], edits: [Edit]) -> Bool 
   proved require after.size == before.size
   claim if result { is_explained(before, after, edits) }
 
-  if not edits.all(
-    change => change.folder < before.size and can_apply(before[change.folder], change)
-  ) {
-    return false
+  // Positions are grouped, since copies of a large tree's edits would be slow to make.
+  var positions = List.filled(before.size, List<Size>())
+  for at, change in edits {
+    invariant positions.size == before.size
+    invariant every earlier in edits[..at] { earlier.folder < before.size }
+    invariant every id, own in positions {
+      (every position in own { position < at })
+        and own.map(position => edits[position])
+          == edits[..at].filter(earlier => earlier.folder == id)
+    }
+
+    if change.folder >= before.size { return false }
+    positions[change.folder].push(at)
   }
 
-  by_folder = edits.group_by(change => change.folder)
   for id, file in before {
     invariant every done, earlier in before[..id] {
       is_result(earlier, after[done], edits.filter(change => change.folder == done))
     }
 
-    if by_folder.get(id) is some(own) {
-      if after[id].rules != replay(file, own) { return false }
-    } else if after[id] != file {
-      return false
+    invariant every change in edits {
+      if change.folder < id { applies(before[change.folder], change) }
     }
+
+    own = positions[id].map(position => edits[position])
+    prove own == edits.filter(change => change.folder == id)
+    if not explains_file(file, after[id], own) { return false }
   }
 
   true
 }
 
-fn can_apply(file: RulesFile, change: Edit) -> Bool {
-  claim if result { applies(file, change) }
+fn explains_file(before: RulesFile, after: RulesFile, edits: [Edit]) -> Bool {
+  claim if result {
+    is_result(before, after, edits) and every change in edits { applies(before, change) }
+  }
 
-  if change.action is :insert(line) { return 1 <= line <= file.line_count() + 1 }
+  if edits.is_empty() { return after == before }
+
+  end = before.line_count() + 1
+  edits.all(change => 1 <= change.line() <= end and is_written_if_removed(before, change))
+    and after.rules == replay(before, edits)
+}
+
+fn is_written_if_removed(file: RulesFile, change: Edit) -> Bool {
+  if change.action is :insert(_) { return true }
   file.position_of(change.line()) is some(at) and file.rules[at] == change.rule
 }
 
