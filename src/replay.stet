@@ -43,7 +43,6 @@ pub fn explains(before: [RulesFile], after: [RulesFile], edits: [Edit]) -> Bool 
   // Positions are grouped, since copies of a large tree's edits would be slow to make.
   var positions = List.filled(before.size, List<Size>())
   for at, change in edits {
-    invariant positions.size == before.size
     invariant every earlier in edits[..at] { earlier.folder < before.size }
     invariant every id, own in positions {
       (every position in own { position < at })

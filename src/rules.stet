@@ -89,19 +89,6 @@ pub fn RulesFile.parse(text: Str) -> RulesFile {
         and said.rule == rules[at]
     }
 
-    invariant every later, place in places {
-      every earlier in places[..later] { earlier.last_line < place.first_line }
-    }
-
-    invariant every last in 1..=index {
-      every first in 1..=last {
-        if is_statement(lines, first, last) {
-          read_statement(lines[first - 1..last]) returns none
-            or any place in places { place.first_line == first and place.last_line == last }
-        }
-      }
-    }
-
     last_line = index + 1
 
     // make drops the line break after one, so even a comment would swallow the next line.
@@ -200,11 +187,7 @@ proof fn one_line_per_break(text: [u8]) {
   decreases text.size
 
   end = text.find_or_end('\n')
-  if end < text.size {
-    one_line_per_break(text[end + 1..])
-    prove text == text[..end] + ['\n'] + text[end + 1..]
-    prove text[..end].count_of('\n') == 0
-  }
+  if end < text.size { one_line_per_break(text[end + 1..]) }
 }
 
 // The position of the rule that begins on this line.

@@ -141,25 +141,19 @@ fn visit(folders: [Folder], name: Str, chain: Chain, edit found: Found) -> Bool 
       any branch in found.unread { branch.chain == chain }
     }
 
-    spec earlier = found
-    proof one_more_child(folders, chain, at)
     if chain.has(child.folder) {
       problem = Problem { path: disk.join(folder.path, child.name), reason: "it's part of a loop" }
       found.unread.push(Unread { problem, chain })
     } else {
       longer = copy chain + [child.folder]
-      proof step_is_path(folders, chain, at)
       if visit(folders, disk.join(name, child.name), longer, edit found) { has_board_below = true }
     }
-
-    proof stays_recorded(folders, earlier, found)
   }
 
   proof goes_through_a_child(folders, chain)
   prove has_board_below == has_files_below(folders, chain)
   if not is_buildable(folder, has_board_below) { return has_board_below }
 
-  spec without_board = found
   board = Board { name: if name.is_empty() { "." } else { name }, chain }
   if chain.any(above => folders[above].file_state is :unreadable) {
     found.unknown_boards.push(board)
@@ -167,7 +161,6 @@ fn visit(folders: [Folder], name: Str, chain: Chain, edit found: Found) -> Bool 
     found.boards.push(board)
   }
 
-  proof stays_recorded(folders, without_board, found)
   true
 }
 

@@ -39,39 +39,6 @@ spec fn goes_through(
     and any child in children { child.folder == path[chain.size] }
 }
 
-proof fn stays_recorded(folders: [Folder], earlier: Found, later: Found) {
-  require later.extends(earlier)
-  claim every path: Chain {
-    if earlier.has_recorded(folders, path) { later.has_recorded(folders, path) }
-  }
-}
-
-proof fn step_is_path(folders: [Folder], chain: [FolderId], at: Int) {
-  require is_closed(folders) and is_path(folders, chain)
-
-  spec children = folders[chain[chain.size - 1]].children
-
-  require 0 <= at < children.size and not chain.has(children[at].folder)
-
-  claim is_path(folders, chain + [children[at].folder])
-}
-
-proof fn one_more_child(folders: [Folder], chain: [FolderId], at: Int) {
-  require is_path(folders, chain)
-
-  spec children = folders[chain[chain.size - 1]].children
-
-  require 0 <= at < children.size
-
-  claim every path: Chain {
-    goes_through(folders, chain, children[..at + 1], path)
-      == (goes_through(folders, chain, children[..at], path)
-        or (not chain.has(children[at].folder)
-          and is_path(folders, path)
-          and (chain + [children[at].folder]).is_prefix_of(path)))
-  }
-}
-
 proof fn goes_through_a_child(folders: [Folder], chain: [FolderId]) {
   require is_path(folders, chain)
   claim every path: Chain {
