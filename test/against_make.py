@@ -57,8 +57,11 @@ def add_trouble(rng, folders):
     if kind == "text":
         file.write_bytes(rng.choice(UNREADABLE))
     elif kind == "broken file" and missing:
+        # It's most dangerous if it leads to a file that the proposal would otherwise create.
+        patch = subprocess.run([PROGRAM, "patch", folders[0]], capture_output=True, encoding="utf-8").stdout
+        created = [folders[0] / name for name in re.findall(r"^--- /dev/null\n\+\+\+ b/(.*)", patch, re.M)]
         file.unlink(missing_ok=True)
-        file.symlink_to(rng.choice(missing))
+        file.symlink_to(rng.choice(created or missing))
     elif kind == "foreign file":
         file.unlink(missing_ok=True)
         file.symlink_to(OUTSIDE / "rules.mk")
