@@ -54,6 +54,15 @@ edits depend on each other, and add `--binary` to `patch` if any file has CR LF 
 
 A tree of 20,000 boards and 320,000 lines takes about 3 seconds and 430 MB.
 
+## Limits
+- **Space around a value is ignored, though make keeps what comes after it.** With `A = yes   # why`
+  in `m/rules.mk` and `A = yes` in `m/b/rules.mk`, the second line is dropped, and make's value for
+  `m/b` goes from "yes" to "yes" with three spaces after it. A line that moves is written afresh, so
+  its own trailing space can change too, and after a `+=` that space is in the middle of the list.
+  The words stay the same, but a build that tests `ifeq ($(A),yes)` without `$(strip …)` would
+  notice. Wherever this page says that settings are the same, it means apart from that space.
+- A folder that can't be listed may hide an alias to anywhere. Such a board can't be protected.
+
 ## What's proved, checked and tested
 **Proved**
 - Given a board's parsed lines in order, its settings are what `=`, `+=` and `?=` make of them, and

@@ -4,6 +4,11 @@ test "a copy of an inherited line is dropped, and the original stays" {
   expect changes([("m", "A = 1\n"), ("m/a", "A := 1\nB = 2\n")]) == [("m/a", "B = 2\n")]
 }
 
+// make keeps the space before a comment, so README.md gives this as a limit.
+test "space around a value doesn't make it a different one" {
+  expect changes([("m", "A = yes   # why\n"), ("m/b", "A = yes\n")]) == [("m/b", "")]
+}
+
 test "a line that every board overrides is dropped" {
   expect changes([("m", "A = 1\n"), ("m/a", "A = 2\n"), ("m/b", "A = 3\n")]) == [("m", "")]
   expect changes([("m", "A = 1\n"), ("m", "board"), ("m/a", "A = 2\n")]) == []
