@@ -64,21 +64,38 @@ A tree of 20,000 boards and 320,000 lines takes about 3 seconds and 430 MB.
 - A folder that can't be listed may hide an alias to anywhere. Such a board can't be protected.
 
 ## What's proved, checked and tested
+The proofs start from the folders, links and text that were read from the disk, and stop before
+anything is printed.
+
 **Proved**
-- Given a board's parsed lines in order, its settings are what `=`, `+=` and `?=` make of them, and
-  the lines that are picked as a value's sources add up to exactly that value.
+- Every board and every unreadable branch among those folders is found, by whatever aliases it's
+  reached. No board is made up, and one below an unreadable file gets no settings. A board here is a
+  chain of folders, so its name is only tested, as is listing two aliases that share a chain.
+- Each rule is what the lines at its line number say. No assignment is skipped or put out of order.
+  Reading a single statement, as a rule or as a comment, is only tested.
+- A board's settings are what `=`, `+=` and `?=` make of its rules, with no key missing or added.
+  Each value names just the files and lines that count, and those lines add up to exactly that value.
 - The program only reads files. It never writes one.
 
 **Checked on every run.** The planner isn't proved. Its edited files are parsed again and checked,
 and it would panic, printing no proposal, if they failed. It's proved that in whatever passes:
-- every board that was found has the same settings as before, with its lists in the same order;
-- no file changes above a branch that was found unreadable, or for a board below an unreadable file;
-- no file changes that was found to have two names;
-- the total number of lines doesn't go up.
+- every board has the same settings as before, with its lists in the same order, by every alias;
+- no folder becomes a board or stops being one;
+- no file changes above an unreadable branch, or for a board below an unreadable file;
+- no file that was found to have two names is changed or created;
+- the total number of lines doesn't go up;
+- each removal that `propose` lists names a line that has that rule, the listed edits turn each
+  file's rules into those of the text that `patch` aims for, and a file with no edit doesn't change.
 
 **Only tested**
-- Parsing, and finding the boards, aliases, shared files and unreadable branches.
-- Printing the settings, the explanation and the patch. On random trees with real links, GNU make
-  has to agree with `show`, both before and after `patch` or `git apply` has applied the proposal.
+- Reading the disk: listing folders, following links, and noticing shared and unreadable files. On
+  random trees with real links and unreadable files, the boards and problems have to be those that a
+  separate walk finds. Folders and files that the kernel really denies are tried in fixed cases,
+  which are skipped on a machine that can't deny anything. Bind mounts aren't tried.
+- That make reads a file as the survey does. On those trees, GNU make has to agree with `show`, word
+  for word, both before and after `patch` or `git apply` has applied the proposal.
+- Printing. On random trees, the files and lines that `show` prints are compared with a plain model,
+  and the edits, line numbers and totals that `propose` prints are compared with what `patch` prints.
+- The reason that's given for each edit, and what becomes of comments.
 - That the planner passes its check, and finds the savings. Its search for where to put lines is
   compared with brute force on small trees, and on random trees a second survey has nothing to propose.
