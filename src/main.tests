@@ -146,3 +146,16 @@ test "propose says when an unread branch has held it back" with scenarios {
     }
   })
 }
+
+// acme/pad3 gets its LED from the file that it includes, so that line has to stay where it is.
+test "a file that an unreadable one includes isn't edited" with scenarios {
+  with_acme(() => {
+    write_file("kb/budget/a/rules.mk", "LED = yes\n")
+    write_file("kb/budget/b/rules.mk", "LED = yes\n")
+    write_file("kb/acme/pad3/rules.mk", "include kb/budget/a/rules.mk\n")
+    expect run_command("patch kb") == CommandResult {
+      exit_code: 1,
+      stderr: "settings-tree: can't read acme/pad3/rules.mk: line 1 isn't a plain assignment\n",
+    }
+  })
+}
