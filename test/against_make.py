@@ -2,7 +2,8 @@
 """Builds random trees with real links and unreadable files, and finds their boards by itself.
 
 `show` has to list just those boards, with the settings that GNU make gives them. Once the patch is
-applied they have to be the same, and no file above or below an unreadable branch may differ.
+applied they have to be the same, even for a board that only make can read, and no file above or
+below an unreadable branch may differ.
 """
 import os
 import random
@@ -73,6 +74,33 @@ def add_trouble(rng, folders):
         (skipped / "rules.mk").write_text("MCU = keymap\n")
 
 
+def patched_files(top):
+    patch = subprocess.run([PROGRAM, "patch", top], capture_output=True, encoding="utf-8").stdout
+    return [top / name for name in re.findall(r"^\+\+\+ b/(.*)", patch, re.M)]
+
+
+def add_include(rng, folders):
+    """Adds a board that includes a file which the proposal would otherwise edit or create."""
+    top = folders[0]
+    board = top / "includer" / "v1"
+    target = rng.choice(patched_files(top) or [top / "rules.mk"])
+    board.mkdir(parents=True)
+    folders += [board.parent, board]
+
+    path = os.path.relpath(target)
+    line = rng.choice([
+        f"-include {path}",
+        f"-include {target}# why",
+        f"-include nothing.mk \\\n\t{path}\\\n",
+        f"-include $(CURDIR)/{path}",
+        f"-include $(dir $(lastword $(MAKEFILE_LIST))){os.path.relpath(target, board)}",
+        f"-include {os.path.relpath(board)}/../../{target.relative_to(top)}",
+        f"BASE={path}\ninclude $(wildcard $(BASE))",
+        f"ifndef NOTHING\n  include $(wildcard {path})\nendif",
+    ])
+    (board / "rules.mk").write_bytes(rng.choice([b"", b"# caf\xe9\n"]) + line.encode() + b"\n")
+
+
 def contents(file):
     return file.read_bytes() if file.exists() else None
 
@@ -82,7 +110,8 @@ class Walk:
 
     def __init__(self, top):
         self.top = top
-        self.boards = {}  # each board's heading, and the path to it if its settings can be known
+        self.boards = {}  # each board's heading, and the path to it
+        self.unknown = set()  # the headings of those whose settings the survey can't know
         self.problems = set()
         self.frozen = set()  # the folders above or in an unreadable branch
         self.visit(top, [top])
@@ -91,7 +120,8 @@ class Walk:
         return path.exists() and Path(os.path.realpath(path)).is_relative_to(self.top)
 
     def is_unreadable(self, file):
-        return os.path.lexists(file) and (not self.is_inside(file) or contents(file) in UNREADABLE)
+        return os.path.lexists(file) and (
+            not self.is_inside(file) or contents(file) in UNREADABLE or b"include " in contents(file))
 
     def note(self, path, chain):
         self.problems.add(str(path.relative_to(self.top)))
@@ -112,9 +142,10 @@ class Walk:
         is_deepest = len(self.boards) == found_before
         if (folder / "keyboard.json").exists() or (is_deepest and os.path.lexists(folder / "rules.mk")):
             alias = "" if path == folder else f" (alias of {folder.relative_to(self.top)})"
-            is_known = not any(self.is_unreadable(above / "rules.mk") for above in chain)
-            self.boards[f"{path.relative_to(self.top)}{alias}"] = path if is_known else None
-            if not is_known:
+            heading = f"{path.relative_to(self.top)}{alias}"
+            self.boards[heading] = path
+            if any(self.is_unreadable(above / "rules.mk") for above in chain):
+                self.unknown.add(heading)
                 self.frozen.update(chain)
 
 
@@ -142,13 +173,14 @@ def ask_make(top, board):
     makefile = "".join(f"-include {os.path.relpath(folder)}/rules.mk\n" for folder in folders)
     makefile += "".join(f"$(info {key} $(origin {key}) $({key}))\n" for key in KEYS) + "all: ;@:\n"
     printed = subprocess.check_output(
-        ["make", "-rsf", "-"], input=makefile, text=True, env={"PATH": os.environ["PATH"]})
+        ["make", "-rsf", "-"], input=makefile, text=True, stderr=subprocess.DEVNULL,
+        env={"PATH": os.environ["PATH"]})
     rows = [line.split() for line in printed.splitlines()]
     return {key: words for key, origin, *words in rows if origin != "undefined"}
 
 
 def made(walk):
-    return {heading: path and ask_make(walk.top, path) for heading, path in walk.boards.items()}
+    return {heading: ask_make(walk.top, path) for heading, path in walk.boards.items()}
 
 
 def line_count(folders):
@@ -159,17 +191,20 @@ def line_count(folders):
 OUTSIDE.mkdir()
 (OUTSIDE / "rules.mk").write_text("MCU = foreign\n")
 reached = Counter()
-for seed in range(400):
+for seed in range(520):
     rng, top, folders = random.Random(seed), Path(f"tree{seed}").resolve(), []
     grow(rng, top, 3, folders)
     add_links(rng, folders)
-    if seed >= 150:
+    if seed >= 400:
+        add_include(rng, folders)
+    elif seed >= 150:
         add_trouble(rng, folders)
 
     walk = Walk(top)
     boards, lines_before = made(walk), line_count(folders)
     frozen = {folder: contents(folder / "rules.mk") for folder in walk.frozen}
-    assert shown(walk) == boards, seed
+    known = {heading: None if heading in walk.unknown else boards[heading] for heading in boards}
+    assert shown(walk) == known, seed
 
     patch = run("patch", walk)
     if not patch:
@@ -179,12 +214,13 @@ for seed in range(400):
     subprocess.run(tool, cwd=top, input=patch, encoding="utf-8", check=True)
     assert frozen == {folder: contents(folder / "rules.mk") for folder in frozen}, seed
     assert made(Walk(top)) == boards, seed
-    assert shown(walk) == boards, seed
+    assert shown(walk) == known, seed
     assert line_count(folders) < lines_before, seed
     assert run("patch", walk) == "", seed
     reached["shortened"] += 1
     reached["with an alias"] += any("alias of" in heading for heading in boards)
-    reached["with an unknown board"] += None in boards.values()
+    reached["with an unknown board"] += bool(walk.unknown)
+    reached["with an include"] += any("includer" in heading for heading in boards)
 
-assert reached["shortened"] > 270, reached
+assert reached["shortened"] > 350 and reached["with an include"] > 70, reached
 assert reached["with an alias"] > 100 and reached["with an unknown board"] > 50, reached
