@@ -45,6 +45,9 @@ Proposing
   may be what makes its folder a board.
 - A `rules.mk` that's a link, or has a second name in the tree, is never edited. Nor is one
   created where a broken `rules.mk` link would lead to it.
+- A `rules.mk` is neither edited nor created if an unreadable one names it, as an include does. Any
+  path that ends in `/rules.mk` counts, even in a comment. Each of its endings is tried from the top
+  and from every folder down to the unreadable file, so more may be held back than was meant.
 - If an alias leads to a folder from a different parent, lines are dropped and lifted within that
   folder, but the planner doesn't lift them out of it or add exceptions to it for a parent's sake. So
   with such aliases, or with shared files, the proposal is safe but may not be the shortest.

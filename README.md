@@ -82,18 +82,19 @@ and it would panic, printing no proposal, if they failed. It's proved that in wh
 - every board has the same settings as before, with its lists in the same order, by every alias;
 - no folder becomes a board or stops being one;
 - no file changes above an unreadable branch, or for a board below an unreadable file;
-- no file that was found to have two names is changed or created;
+- no file that was found to have two names, or to be included, is changed or created;
 - the total number of lines doesn't go up;
 - each removal that `propose` lists names a line that has that rule, the listed edits turn each
   file's rules into those of the text that `patch` aims for, and a file with no edit doesn't change.
 
 **Only tested**
-- Reading the disk: listing folders, following links, and noticing shared and unreadable files. On
-  random trees with real links and unreadable files, the boards and problems have to be those that a
-  separate walk finds. Folders and files that the kernel really denies are tried in fixed cases,
-  which are skipped on a machine that can't deny anything. Bind mounts aren't tried.
+- Reading the disk: listing folders, following links, and noticing shared, included and unreadable
+  files. On random trees with real links and unreadable files, the boards and problems have to be
+  those that a separate walk finds. Folders and files that the kernel really denies are tried in fixed
+  cases, which are skipped on a machine that can't deny anything. Bind mounts aren't tried.
 - That make reads a file as the survey does. On those trees, GNU make has to agree with `show`, word
-  for word, both before and after `patch` or `git apply` has applied the proposal.
+  for word, both before and after `patch` or `git apply` has applied the proposal. Its settings
+  for the boards that `show` calls unknown have to stay the same too.
 - Printing. On random trees, the files and lines that `show` prints are compared with a plain model,
   and the edits, line numbers and totals that `propose` prints are compared with what `patch` prints.
 - The reason that's given for each edit, and what becomes of comments.

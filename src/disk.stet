@@ -2,6 +2,7 @@
 import file_details
 import io
 import system
+import ./includes
 import ./rules { RulesFile, SyntaxError }
 
 const board_marker = "keyboard.json"
@@ -23,8 +24,8 @@ pub data Folder {
   file: RulesFile = RulesFile.empty(),
   file_state: FileState = :absent,
   has_marker: Bool = false,
-  // The file has another name too, through a link or a mount, so an edit would show up elsewhere.
-  // That holds for an absent file too, if a link would lead to it once it was created.
+  // A link, a mount or an include leads to the file too, so an edit would show up elsewhere.
+  // That holds for an absent file too, if one would lead to it once it was created.
   is_shared: Bool = false,
   children: List<Child> = [],
   problems: List<Problem> = [],
@@ -55,6 +56,8 @@ type Scan {
   // For a folder, its own id. For a settings file, the first folder in which it was seen.
   owners: Map<Identity, FolderId> = Map(),
   links: List<Link> = [],
+  // What links and includes lead to: a file, or a folder that stands for its rules.mk.
+  used_elsewhere: Set<Identity> = Set(),
 }
 
 type LinkFault = leaves_tree
@@ -77,6 +80,10 @@ pub fn scan(top_path: Path) -> List<Folder> {
   for link in copy scan.links { scan.follow(link) }
   for id in 0..scan.folders.size {
     if scan.folders[id].file_state is :unreadable { scan.reserve_missing_target(id) }
+  }
+
+  for used in scan.used_elsewhere {
+    if scan.owners.get(used) is some(owner) { scan.folders[owner].is_shared = true }
   }
 
   take scan.folders
@@ -105,7 +112,7 @@ fn Scan.read_folder(edit self, id: FolderId) {
 fn Scan.read_file(edit self, id: FolderId, stat: io.Stat) {
   path = @folders[id].file_path()
   @folders[id].file_state = :unreadable
-  file = RulesFile.parse(@read_text(id, path, stat)) catch e {
+  file = @parse(id, @read_bytes(id, path, stat)) catch e {
     reason = match e {
       io.Error(error) => "{error.reason}"
       LinkFault(_) => "it leads out of the tree"
@@ -119,22 +126,47 @@ fn Scan.read_file(edit self, id: FolderId, stat: io.Stat) {
   @folders[id].file_state = :parsed
 }
 
+// A board whose settings are unknown still has to keep them, so what it includes is held back.
+fn Scan.parse(edit self, id: FolderId, contents: [u8]) -> RulesFile {
+  {
+    text = contents.utf8() else fail @root.error(@folders[id].file_path(), :not_utf8)
+    RulesFile.parse(text)
+  } catch e {
+    @reserve_included(id, system.decode_file_name(contents))
+    fail e
+  }
+}
+
+// An include may start from the top of the tree, or from any folder down to the file's own.
+fn Scan.reserve_included(edit self, id: FolderId, text: Str) {
+  names = @folders[id].path.split('/').map(name => "{name}")
+  for folder in includes.named_folders(text) {
+    for depth in 0..=names.size {
+      path = "{@top_path.display()}/{names[..depth].join("/")}/{folder}"
+
+      // Most of these lead nowhere, since only one of them is what the build means.
+      found = io.stat(system.any_path(path)) catch _ { continue }
+      if found is some(stat) { _ = @used_elsewhere.add(identity(stat)) }
+    }
+  }
+}
+
 // Contents are only ever read through `root`, which follows no link. So a planted link can't make
 // the survey print a file from outside the tree.
-fn Scan.read_text(edit self, id: FolderId, path: Str, stat: io.Stat) -> Text {
+fn Scan.read_bytes(edit self, id: FolderId, path: Str, stat: io.Stat) -> List<u8> {
   if stat.kind is not :link {
     if stat.kind is :file { @record_owner(id, stat) }
-    return @root.read_text(path)
+    return @root.read(path)
   }
 
   @folders[id].is_shared = true
   top_prefix = "{io.real_path(@top_path).trim_suffix("/")}/"
   absolute = io.real_path(@through_links(path))
   target = absolute.strip_prefix(top_prefix) else fail LinkFault.leaves_tree
-  text = @root.read_text(target)
+  contents = @root.read(target)
   target_stat = @root.stat(target) else fail @root.error(target, :missing)
   @record_owner(id, target_stat)
-  text
+  contents
 }
 
 fn Scan.follow(edit self, link: Link) {
@@ -152,8 +184,7 @@ fn Scan.follow(edit self, link: Link) {
 fn Scan.reserve_missing_target(edit self, id: FolderId) {
   // A link that can't be followed is already a problem, and no new file would mend it.
   holder = missing_rules_holder(@through_links(@folders[id].file_path())) catch _ { return }
-  stat = holder else return
-  if @owners.get(identity(stat)) is some(owner) { @folders[owner].is_shared = true }
+  if holder is some(stat) { _ = @used_elsewhere.add(identity(stat)) }
 }
 
 // If `link` leads to a rules.mk that doesn't exist, returns the folder that would hold it. The

@@ -33,7 +33,7 @@ pub type Proposal {
   claim every branch in @tree.unread { is_untouched(@before, @after, branch.chain) }
   claim every board in @tree.unknown_boards { is_untouched(@before, @after, board.chain) }
 
-  // A file that has another name doesn't change, since the edit would land in two places.
+  // A file that a link or an include leads to doesn't change, since the edit would land twice.
   claim every id, folder in @tree.folders {
     if folder.is_shared { @after[id] == @before[id] }
   }
@@ -82,7 +82,7 @@ pub table Breach        | message: LogLine {
   changes_a_board       | "it would change a board's settings"
   adds_or_hides_a_board | "it would change which folders are boards"
   touches_unread        | "it would edit a file above or in a branch that couldn't be read"
-  touches_shared        | "it would edit a file that has two names"
+  touches_shared        | "it would edit a file that's used elsewhere too"
   adds_lines            | "it would make the tree longer"
   misstated             | "its edits aren't the change that it makes"
 }
