@@ -126,3 +126,16 @@ test "a link that no new rules.mk would mend holds no other folder back" {
   link("kb/a/rules.mk", each("../b/other.mk", "../b/gone/rules.mk", "/rules.mk", "rules.mk"))
   expect scan("kb").map(folder => folder.is_shared) == [false, true, false]
 }
+
+test "a file is marked as shared whatever its second name is" {
+  for name in ["a", "b"] { write("{name}/keyboard.json", "") }
+  kind = each("link", "hard link", "link to a missing file")
+  if kind != "link to a missing file" { write("b/rules.mk", "A = 1\n") }
+  if kind == "hard link" {
+    file_details.make_hard_link("kb/b/rules.mk", "kb/a/common.mk")
+  } else {
+    link("kb/a/common.mk", "../b/rules.mk")
+  }
+
+  expect scan("kb").map(folder => folder.is_shared) == [false, false, true]
+}
