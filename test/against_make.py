@@ -79,13 +79,18 @@ def patched_files(top):
     return [top / name for name in re.findall(r"^\+\+\+ b/(.*)", patch, re.M)]
 
 
-def add_include(rng, folders):
+def add_include(rng, folders, by_second_name):
     """Adds a board that includes a file which the proposal would otherwise edit or create."""
     top = folders[0]
     board = top / "includer" / "v1"
     target = rng.choice(patched_files(top) or [top / "rules.mk"])
     board.mkdir(parents=True)
     folders += [board.parent, board]
+
+    if by_second_name:
+        second_name = rng.choice(folders) / rng.choice(["common.mk", ".common.mk"])
+        rng.choice([os.symlink, os.link] if target.exists() else [os.symlink])(target, second_name)
+        target = second_name
 
     path = os.path.relpath(target)
     line = rng.choice([
@@ -95,8 +100,8 @@ def add_include(rng, folders):
         f"-include $(CURDIR)/{path}",
         f"-include $(dir $(lastword $(MAKEFILE_LIST))){os.path.relpath(target, board)}",
         f"-include {os.path.relpath(board)}/../../{target.relative_to(top)}",
-        f"BASE={path}\ninclude $(wildcard $(BASE))",
-        f"ifndef NOTHING\n  include $(wildcard {path})\nendif",
+        f"BASE={path}\n-include $(wildcard $(BASE))",
+        f"ifndef NOTHING\n  -include $(wildcard {path})\nendif",
     ])
     (board / "rules.mk").write_bytes(rng.choice([b"", b"# caf\xe9\n"]) + line.encode() + b"\n")
 
@@ -133,7 +138,7 @@ class Walk:
             if entry.name == "rules.mk":
                 if self.is_unreadable(entry):
                     self.note(entry, chain)
-            elif entry.name not in ["keyboard.json", "keymaps", ".hidden"]:
+            elif entry.name not in ["keyboard.json", "keymaps", ".hidden", ".common.mk"] and not entry.is_file():
                 if self.is_inside(entry) and entry.resolve() not in chain:
                     self.visit(path / entry.name, chain + [entry.resolve()])
                 else:
@@ -191,12 +196,12 @@ def line_count(folders):
 OUTSIDE.mkdir()
 (OUTSIDE / "rules.mk").write_text("MCU = foreign\n")
 reached = Counter()
-for seed in range(520):
+for seed in range(600):
     rng, top, folders = random.Random(seed), Path(f"tree{seed}").resolve(), []
     grow(rng, top, 3, folders)
     add_links(rng, folders)
     if seed >= 400:
-        add_include(rng, folders)
+        add_include(rng, folders, by_second_name=seed >= 520)
     elif seed >= 150:
         add_trouble(rng, folders)
 
@@ -210,6 +215,9 @@ for seed in range(520):
     if not patch:
         continue
 
+    # Both tools replace a file, which parts it from its hard links. An edit by hand wouldn't.
+    assert all(file.stat().st_nlink == 1 for file in patched_files(top) if file.exists()), seed
+
     tool = ["git", "apply", "--whitespace=nowarn"] if seed % 2 else ["patch", "-sp1", "--batch"]
     subprocess.run(tool, cwd=top, input=patch, encoding="utf-8", check=True)
     assert frozen == {folder: contents(folder / "rules.mk") for folder in frozen}, seed
@@ -222,5 +230,5 @@ for seed in range(520):
     reached["with an unknown board"] += bool(walk.unknown)
     reached["with an include"] += any("includer" in heading for heading in boards)
 
-assert reached["shortened"] > 350 and reached["with an include"] > 70, reached
+assert reached["shortened"] > 410 and reached["with an include"] > 120, reached
 assert reached["with an alias"] > 100 and reached["with an unknown board"] > 50, reached
