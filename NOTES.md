@@ -43,8 +43,8 @@ Proposing
 - Lines move whole, and are never merged or split. A line moves only if that saves at least one line.
 - A `rules.mk` may be created in any folder but the top. One that ends up empty is kept, since it
   may be what makes its folder a board.
-- A `rules.mk` that's a link, or has a second name in the tree, is never edited. Nor is one
-  created where a broken `rules.mk` link would lead to it.
+- A `rules.mk` that's a link, or has a second name of any kind in a surveyed folder, is never edited.
+  Nor is one created where a broken link in such a folder would lead to it.
 - A `rules.mk` is neither edited nor created if an unreadable one names it, as an include does. Any
   path that ends in `/rules.mk` counts, even in a comment. Each of its endings is tried from the top
   and from every folder down to the unreadable file, so more may be held back than was meant.

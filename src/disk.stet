@@ -78,10 +78,6 @@ pub fn scan(top_path: Path) -> List<Folder> {
 
   // These come last, since a link may lead to a folder that's found later.
   for link in copy scan.links { scan.follow(link) }
-  for id in 0..scan.folders.size {
-    if scan.folders[id].file_state is :unreadable { scan.reserve_missing_target(id) }
-  }
-
   for used in scan.used_elsewhere {
     if scan.owners.get(used) is some(owner) { scan.folders[owner].is_shared = true }
   }
@@ -91,9 +87,17 @@ pub fn scan(top_path: Path) -> List<Folder> {
 
 fn Scan.read_folder(edit self, id: FolderId) {
   for entry in @root.list(@folders[id].path) {
+    path = join(@folders[id].path, entry.name)
+
+    // Whatever an entry is called, it may be a second name for a rules.mk.
+    if entry.stat.kind is :link {
+      @reserve_target(path)
+    } else if entry.stat.kind is :file and entry.name != rules.file_name {
+      _ = @used_elsewhere.add(identity(entry.stat))
+    }
+
     if is_skipped(entry.name) { continue }
 
-    path = join(@folders[id].path, entry.name)
     if entry.name == rules.file_name {
       @read_file(id, entry.stat)
     } else if entry.name == board_marker {
@@ -163,10 +167,7 @@ fn Scan.read_bytes(edit self, id: FolderId, path: Str, stat: io.Stat) -> List<u8
   top_prefix = "{io.real_path(@top_path).trim_suffix("/")}/"
   absolute = io.real_path(@through_links(path))
   target = absolute.strip_prefix(top_prefix) else fail LinkFault.leaves_tree
-  contents = @root.read(target)
-  target_stat = @root.stat(target) else fail @root.error(target, :missing)
-  @record_owner(id, target_stat)
-  contents
+  @root.read(target)
 }
 
 fn Scan.follow(edit self, link: Link) {
@@ -180,11 +181,19 @@ fn Scan.follow(edit self, link: Link) {
   @folders[link.folder].children.push(Child { name: link.name, folder })
 }
 
-// A rules.mk link that leads to nothing would come to life if a proposal created its target.
-fn Scan.reserve_missing_target(edit self, id: FolderId) {
-  // A link that can't be followed is already a problem, and no new file would mend it.
-  holder = missing_rules_holder(@through_links(@folders[id].file_path())) catch _ { return }
-  if holder is some(stat) { _ = @used_elsewhere.add(identity(stat)) }
+// Holds back the file that a link leads to. Even a link that leads to nothing would come to life if
+// a proposal created its target.
+fn Scan.reserve_target(edit self, path: Str) {
+  link = @through_links(path)
+
+  // Nothing more can be learned of a link that can't be followed.
+  found = io.stat(link) catch _ { return }
+  if found is some(target) {
+    if target.kind is :file { _ = @used_elsewhere.add(identity(target)) }
+  } else {
+    holder = missing_rules_holder(link) catch _ { return }
+    if holder is some(folder) { _ = @used_elsewhere.add(identity(folder)) }
+  }
 }
 
 // If `link` leads to a rules.mk that doesn't exist, returns the folder that would hold it. The
