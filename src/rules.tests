@@ -76,3 +76,10 @@ test "any rule that's read can be written on a line, and reads back the same" (
   written = file.rules.map(rule => "{rule.text()}\n").join("")
   expect RulesFile.parse(written).rules == file.rules
 }
+
+test "control characters count as space just where they do for make" {
+  expect rules_of("A = \u{b}x\n") == ["A = x"]
+  expect rules_of("A = x \\\n\u{c}y\n") == ["A = x \u{c}y"]
+  expect rules_of("A = x\r \\\n y\n") == ["A = x\r y"]
+  expect rules_of("A = x \\\n\u{c}\\\n y\n") == ["A = x \u{c} y"]
+}
