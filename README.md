@@ -94,7 +94,8 @@ and it would panic, printing no proposal, if they failed. It's proved that in wh
   cases, which are skipped on a machine that can't deny anything. Bind mounts aren't tried.
 - That make reads a file as the survey does. On those trees, GNU make has to agree with `show`, word
   for word, both before and after `patch` or `git apply` has applied the proposal. Its settings
-  for the boards that `show` calls unknown have to stay the same too.
+  for the boards that `show` calls unknown have to stay the same too. Random lines of awkward
+  characters are compared byte for byte, apart from trailing space.
 - Printing. On random trees, the files and lines that `show` prints are compared with a plain model,
   and the edits, line numbers and totals that `propose` prints are compared with what `patch` prints.
 - The reason that's given for each edit, and what becomes of comments.

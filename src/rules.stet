@@ -66,7 +66,11 @@ pub table Fault      | message: Str {
 pub data SyntaxError { line: Int, fault: Fault }
 
 const key_characters = ascii_set_where(c => c is 'A'..='Z' | 'a'..='z' | '0'..='9' | '_')
+
+// make drops blanks around a key or a joining backslash, and any of the spaces before a value. To
+// it, a no-break space is a letter like any other.
 const blanks = ascii_set(" \t")
+const spaces = ascii_set(" \t\r\u{b}\u{c}")
 
 pub fn RulesFile.empty() -> RulesFile { RulesFile { text: "", rules: [], places: [] } }
 
@@ -124,19 +128,18 @@ fn read_statement(lines: [Str]) -> Assignment? {
   var joined = ""
   for line in lines { join_line(edit joined, line.strip_suffix("\\") else line) }
 
-  (code, comment) = joined.cut('#')
-  if is_space(code) { return none }
-  Assignment { rule: parse_rule(code.trim()), comment: (comment else "").trim() }
+  (before_comment, comment) = joined.cut('#')
+  code = before_comment.trim_chars(spaces)
+  if code.is_empty() { return none }
+  Assignment { rule: parse_rule(code), comment: (comment else "").trim() }
 }
-
-// This isn't `is_blank`, since to make, a no-break space is a letter like any other.
-fn is_space(text: Str) -> Bool { text.trim().is_empty() }
 
 // As in make, a backslash and all the blank space around it become one space.
 fn join_line(edit joined: Text, line: Str) {
-  if is_space(line) { return }
+  part = line.trim_chars(blanks)
+  if part.is_empty() { return }
   if not joined.is_empty() { joined.push(' ') }
-  joined.add(line.trim())
+  joined.add(part)
 }
 
 fn parse_rule(code: Str) -> Rule {
@@ -151,7 +154,7 @@ fn parse_rule(code: Str) -> Rule {
     else => fail Fault.not_assignment
   }
 
-  value = rest.trim()
+  value = rest.trim_chars(spaces)
   if value.contains("$") { fail Fault.refers_to_variable }
 
   // It would escape the # of a comment, or swallow the next line once the rule was moved.
