@@ -139,3 +139,19 @@ test "a file is marked as shared whatever its second name is" {
 
   expect scan("kb").map(folder => folder.is_shared) == [false, false, true]
 }
+
+test "only a file, or a link to one, is a keyboard.json" {
+  write("file/keyboard.json", "")
+  write("folder/keyboard.json/rules.mk", "")
+  for name in ["to_file", "to_folder", "to_nothing"] { write("{name}/readme.md", "") }
+  link("kb/to_file/keyboard.json", "../file/keyboard.json")
+  link("kb/to_folder/keyboard.json", "../file")
+  link("kb/to_nothing/keyboard.json", "nothing")
+
+  folders = scan("kb")
+  expect folders.filter(folder => folder.has_marker).map(folder => folder.path)
+    == ["file", "to_file"]
+  expect folders.filter(folder => folder.children.size == 1).map(folder => folder.path)
+    == ["folder", "to_folder"]
+  expect problems() == ["to_nothing/keyboard.json: it leads to nothing"]
+}
