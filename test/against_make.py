@@ -74,6 +74,16 @@ def add_trouble(rng, folders):
         (skipped / "rules.mk").write_text("MCU = keymap\n")
 
 
+def add_odd_marker(rng, folders):
+    marker = rng.choice(folders) / "keyboard.json"
+    marker.unlink(missing_ok=True)
+    target = rng.choice([None, "nothing", OUTSIDE / "rules.mk", rng.choice(folders)])
+    if target:
+        marker.symlink_to(target)
+    else:
+        grow(rng, marker, 1, folders)
+
+
 def patched_files(top):
     patch = subprocess.run([PROGRAM, "patch", top], capture_output=True, encoding="utf-8").stdout
     return [top / name for name in re.findall(r"^\+\+\+ b/(.*)", patch, re.M)]
@@ -138,14 +148,14 @@ class Walk:
             if entry.name == "rules.mk":
                 if self.is_unreadable(entry):
                     self.note(entry, chain)
-            elif entry.name not in ["keyboard.json", "keymaps", ".hidden", ".common.mk"] and not entry.is_file():
+            elif entry.name not in ["keymaps", ".hidden", ".common.mk"] and not entry.is_file():
                 if self.is_inside(entry) and entry.resolve() not in chain:
                     self.visit(path / entry.name, chain + [entry.resolve()])
                 else:
                     self.note(entry, chain)
 
         is_deepest = len(self.boards) == found_before
-        if (folder / "keyboard.json").exists() or (is_deepest and os.path.lexists(folder / "rules.mk")):
+        if (folder / "keyboard.json").is_file() or (is_deepest and os.path.lexists(folder / "rules.mk")):
             alias = "" if path == folder else f" (alias of {folder.relative_to(self.top)})"
             heading = f"{path.relative_to(self.top)}{alias}"
             self.boards[heading] = path
@@ -196,11 +206,13 @@ def line_count(folders):
 OUTSIDE.mkdir()
 (OUTSIDE / "rules.mk").write_text("MCU = foreign\n")
 reached = Counter()
-for seed in range(600):
+for seed in range(640):
     rng, top, folders = random.Random(seed), Path(f"tree{seed}").resolve(), []
     grow(rng, top, 3, folders)
     add_links(rng, folders)
-    if seed >= 400:
+    if seed >= 600:
+        add_odd_marker(rng, folders)
+    elif seed >= 400:
         add_include(rng, folders, by_second_name=seed >= 520)
     elif seed >= 150:
         add_trouble(rng, folders)
