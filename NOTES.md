@@ -5,8 +5,8 @@ SPEC.md is a short brief, so these were decided here. The owner may want them ot
 
 - **What is a settings file?** A `rules.mk`, as QMK keeps them, with `=`, `:=`, `+=` and `?=` lines.
   Other kinds, such as `config.h` and `info.json`, aren't surveyed.
-- **Which folders are buildable?** One that holds a `keyboard.json`, and one that holds a `rules.mk`
-  and has no board below it.
+- **Which folders are buildable?** One that holds a `keyboard.json` file, and one that holds a
+  `rules.mk` and has no board below it.
 - **What does an alias inherit?** An alias is a symbolic link to a folder. A board that's reached
   through one inherits from the folders above the link, as a build that's given that path would, and
   not from those above the link's target. The proposal keeps the board the same by both paths.

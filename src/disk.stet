@@ -100,8 +100,6 @@ fn Scan.read_folder(edit self, id: FolderId) {
 
     if entry.name == rules.file_name {
       @read_file(id, entry.stat)
-    } else if entry.name == board_marker {
-      @folders[id].has_marker = true
     } else if entry.stat.kind is :link {
       @links.push(Link { folder: id, name: entry.name })
     } else if entry.stat.kind is :folder {
@@ -109,6 +107,8 @@ fn Scan.read_folder(edit self, id: FolderId) {
       @folders[id].children.push(child)
       @folders.push(Folder { path })
       @record_owner(child.folder, entry.stat)
+    } else if entry.name == board_marker {
+      @folders[id].has_marker = true
     }
   }
 }
@@ -174,7 +174,10 @@ fn Scan.follow(edit self, link: Link) {
   path = join(@folders[link.folder].path, link.name)
   found = io.stat(@through_links(path)) catch e { return @note(link.folder, path, "{e.reason}") }
   target = found else return @note(link.folder, path, "it leads to nothing")
-  if target.kind is not :folder { return }
+  if target.kind is not :folder {
+    if link.name == board_marker { @folders[link.folder].has_marker = true }
+    return
+  }
 
   folder = @owners.get(identity(target))
     else return @note(link.folder, path, "it leads to a folder that isn't surveyed")
