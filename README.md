@@ -38,8 +38,8 @@ Build it with `stet build`, which writes `tmp/main`.
     …
     13 lines would become 9, with the same settings for 5 boards.
 
-`patch DIR` prints the same proposal for `patch -p1` or `git apply`. Apply all of it, since its
-edits depend on each other, and add `--binary` to `patch` if any file has CR LF line endings.
+`patch DIR` prints the same proposal for `patch -p1` or `git apply -p1`. Apply all of it, since
+its edits depend on each other, and add `--binary` to `patch` if any file has CR LF line endings.
 
     $ cp -a example tmp/tidied
     $ tmp/main patch tmp/tidied > tmp/proposal.patch

@@ -1,4 +1,4 @@
-// Writes a proposal as a unified diff, for `patch -p1` or `git apply` in the top folder.
+// Writes a proposal as a unified diff, for `patch -p1` or `git apply -p1` in the top folder.
 import diff
 import system
 import ./proposal { Proposal }

@@ -48,6 +48,12 @@ for patched in kb repository/kb; do
   test -z "$("$PROGRAM" patch "$patched" 2> /dev/null)"
 done
 
+# Without -p1, git would take a maker that's named like the tree for the tree itself.
+mkdir -p repository/twin/twin/a repository/twin/twin/b
+for board in a b; do echo 'LED = yes' > "repository/twin/twin/$board/rules.mk"; done
+(cd repository/twin && "$PROGRAM" patch . > ../../twin.patch && git apply -p1 ../../twin.patch)
+test "$(cat repository/twin/twin/rules.mk)" = 'LED = yes'
+
 # Output that's lost mustn't pass for a whole patch.
 code=0
 "$PROGRAM" show kb/acme > /dev/full 2> errors || code=$?
