@@ -10,15 +10,28 @@ SPEC.md is a short brief, so these were decided here. The owner may want them ot
 - **What does an alias inherit?** An alias is a symbolic link to a folder. A board that's reached
   through one inherits from the folders above the link, as a build that's given that path would, and
   not from those above the link's target. The proposal keeps the board the same by both paths.
-- **What if a folder that can't be listed hides an alias?** It could lead anywhere, so the only sure
-  answer would be to propose nothing at all. The brief asks only that nothing is lifted above such a
-  branch, so the rest of the tree still gets its proposal, with a warning and exit code 1.
+- **What if an unreadable branch hides a way back into the tree?** A folder that can't be listed, or
+  isn't surveyed, may hold a link, and an include may go through a variable or another file. Those
+  could lead anywhere, so the only sure answer would be to propose nothing at all. The brief asks
+  only that nothing is lifted above such a branch, so the rest of the tree still gets its proposal,
+  with a warning and exit code 1. A board in that branch can then lose settings.
+- **Is a path around a loop a board?** No. With `m/a/up` as a link to `..`, `m/b` may be edited in a
+  way that changes `m/a/up/b`. The alternative is to hold back everything below the link's target,
+  which for a link to the top is the whole tree.
+- **Is `:=` the same as `=`?** Yes, and a `:=` line that moves is written with `=`. The values are the
+  same, but make would expand a keymap's later `A += $(B)` at another time. The alternative is to
+  count them as different lines, which would save fewer.
+- **Should the number of boards be limited?** It isn't. Each path to a board is a board of its own, so
+  aliases of folders that hold aliases multiply them, and the time and memory with them. Eighteen
+  folders that each have two aliases of the next give half a million boards, and each further one
+  doubles that. The alternative is to refuse such a tree.
 - **Does the program apply the proposal?** No. It's a survey, so it prints a patch.
 
 ## Rules that must always hold
 1. After the whole proposal is applied, every board has exactly the settings that it had, with its
    lists in the same order. That includes the boards that are reached through aliases.
-2. Nothing is lifted above a branch that couldn't be read. No file above it or in it changes at all.
+2. Nothing is lifted above a branch that couldn't be read. No file above it changes at all, and
+   nor does any that's below an unreadable file or that one is seen to include.
 3. A proposal never makes the tree longer.
 4. The settings that I'm shown are the ones that the files give, and each value names the line that
    it came from.
@@ -32,9 +45,9 @@ Reading
   unknown. A byte order mark is allowed at the start, and a no-break space doesn't count as space.
 - A link counts as an unreadable branch if it leads to nothing, to a folder that isn't surveyed, or
   back to a folder that's already on the path. So does a `rules.mk` link that leaves the tree.
-- Each path to a board is a board of its own, so aliases of folders that hold aliases multiply the
-  boards, and the time and memory with them. There's no limit on that.
-- Space around a value is ignored, and space inside it is kept. `:=` means the same as `=`.
+- A folder that can't be listed counts as holding no board, so one with a `rules.mk` above it may be
+  shown as a board itself.
+- Space around a value is ignored, and space inside it is kept.
 - An empty value differs from an unset key, so a board never gains a key that it didn't have.
 - A value that begins with `+=` or `?=` differs from one that begins with `=`, since the build may
   have given the key a value of its own. `show` prints which it is.

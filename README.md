@@ -51,6 +51,7 @@ its edits depend on each other, and add `--binary` to `patch` if any file has CR
 | 1 | Standard error lists what couldn't be read. The output covers the rest. |
 | 2 | The command line is wrong, the top folder can't be read, or a named board wasn't found. |
 | 3 | The output couldn't be written. |
+| 141 | The reader of the output went away, as `head` does. |
 
 A tree of 20,000 boards and 320,000 lines takes about 3 seconds and 430 MB.
 
@@ -61,7 +62,14 @@ A tree of 20,000 boards and 320,000 lines takes about 3 seconds and 430 MB.
   its own trailing space can change too, and after a `+=` that space is in the middle of the list.
   The words stay the same, but a build that tests `ifeq ($(A),yes)` without `$(strip …)` would
   notice. Wherever this page says that settings are the same, it means apart from that space.
-- A folder that can't be listed may hide an alias to anywhere. Such a board can't be protected.
+- **`:=` counts as `=`,** and is written so if its line moves. A build that later adds `A += $(B)`
+  would then expand `B` when `A` is used, and not at once.
+- **A board that the survey can't follow isn't always protected.** A folder that can't be listed, or
+  isn't surveyed, may hide a link to anywhere. An include is noticed only if an unreadable `rules.mk`
+  spells out the path, as in `include keyboards/acme/rules.mk`, and not if it goes through a variable
+  or another file. A path around a loop of aliases isn't a board.
+- Links from outside `DIR`, or in `keymaps`, aren't seen and get no warning. So survey the whole
+  tree, and not one maker's folder, before you apply a patch.
 
 ## What's proved, checked and tested
 The proofs start from the folders, links and text that were read from the disk, and stop before
