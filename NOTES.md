@@ -1,31 +1,7 @@
 # Notes
 
 ## Open questions
-SPEC.md is a short brief, so these were decided here. The owner may want them otherwise.
-
-- **What is a settings file?** A `rules.mk`, as QMK keeps them, with `=`, `:=`, `+=` and `?=` lines.
-  Other kinds, such as `config.h` and `info.json`, aren't surveyed.
-- **Which folders are buildable?** One that holds a `keyboard.json` file, and one that holds a
-  `rules.mk` and has no board below it.
-- **What does an alias inherit?** An alias is a symbolic link to a folder. A board that's reached
-  through one inherits from the folders above the link, as a build that's given that path would, and
-  not from those above the link's target. The proposal keeps the board the same by both paths.
-- **What if an unreadable branch hides a way back into the tree?** A folder that can't be listed, or
-  isn't surveyed, may hold a link, and an include may go through a variable or another file. Those
-  could lead anywhere, so the only sure answer would be to propose nothing at all. The brief asks
-  only that nothing is lifted above such a branch, so the rest of the tree still gets its proposal,
-  with a warning and exit code 1. A board in that branch can then lose settings.
-- **Is a path around a loop a board?** No. With `m/a/up` as a link to `..`, `m/b` may be edited in a
-  way that changes `m/a/up/b`. The alternative is to hold back everything below the link's target,
-  which for a link to the top is the whole tree.
-- **Is `:=` the same as `=`?** Yes, and a `:=` line that moves is written with `=`. The values are the
-  same, but make would expand a keymap's later `A += $(B)` at another time. The alternative is to
-  count them as different lines, which would save fewer.
-- **Should the number of boards be limited?** It isn't. Each path to a board is a board of its own, so
-  aliases of folders that hold aliases multiply them, and the time and memory with them. Eighteen
-  folders that each have two aliases of the next give half a million boards, and each further one
-  doubles that. The alternative is to refuse such a tree.
-- **Does the program apply the proposal?** No. It's a survey, so it prints a patch.
+None.
 
 ## Rules that must always hold
 1. After the whole proposal is applied, every board has exactly the settings that it had, with its
@@ -35,10 +11,25 @@ SPEC.md is a short brief, so these were decided here. The owner may want them ot
 3. A proposal never makes the tree longer.
 4. The settings that I'm shown are the ones that the files give, and each value names the line that
    it came from.
-5. A survey changes nothing on my disk.
+5. A survey changes nothing on my disk. It prints a patch, and never applies it.
+6. A survey never reads or prints the contents of a file outside the folder that I gave it. Out
+   there, it only asks where a link or an include leads.
 
 ## Other rules
+Boards
+- A folder is a board if it holds a `keyboard.json` file, or if it holds a `rules.mk` and has no
+  board below it.
+- An alias is a symbolic link to a folder. A board that's reached through one inherits from the
+  folders above the link, as a build that's given that path would, and not from those above the
+  link's target. The proposal keeps the board the same by both paths.
+- A path around a loop isn't a board. With `m/a/up` as a link to `..`, `m/b` may be edited in a way
+  that changes `m/a/up/b`.
+- The number of boards isn't limited. Each path to a board is a board of its own, so aliases of
+  folders that hold aliases multiply them, and the time and memory with them.
+
 Reading
+- A settings file is a `rules.mk`, as QMK keeps them, with `=`, `:=`, `+=` and `?=` lines. Other
+  kinds, such as `config.h` and `info.json`, aren't surveyed.
 - Hidden folders and folders named `keymaps` aren't surveyed.
 - A file counts as unreadable if it isn't UTF-8, or has anything but comments and plain assignments,
   such as a condition, an include, a `$` in a value or a NUL byte. Boards below it are shown as
@@ -53,6 +44,9 @@ Reading
   have given the key a value of its own. `show` prints which it is.
 
 Proposing
+- An unreadable branch may hide a link or an include that leads back into the tree. The rest of the
+  tree still gets its proposal, with a warning and exit code 1, so a board in that branch can lose
+  settings.
 - Lines move whole, and are never merged or split. A line moves only if that saves at least one line.
 - A `rules.mk` may be created in any folder but the top. One that ends up empty is kept, since it
   may be what makes its folder a board.
