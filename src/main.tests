@@ -159,3 +159,102 @@ test "a file that an unreadable one includes isn't edited" with scenarios {
     }
   })
 }
+
+// Runs a command on a tree that has just these files, and expects it to print just this.
+fn expect_output(command: Str, files: [(Str, Str)], stdout: Str) {
+  scenarios.run(main, autostart: false, () => {
+    for (folder, text) in files { write_file("kb/{folder}/rules.mk", text) }
+    expect run_command("{command} kb") == CommandResult { stdout }
+  })
+}
+
+test "a line stays if the one above it has other space after its value" with scenarios {
+  expect_output(
+    "propose",
+    [
+      ("m", "OLED_ENABLE = yes   # display\n"),
+      ("m/b", "OLED_ENABLE = yes\nMCU = RP2040\n"),
+      ("m/c", "MCU = avr\n"),
+    ],
+    "Nothing to propose for 2 boards in 4 lines.\n",
+  )
+}
+
+test "a moved line gains no space before its comment" with scenarios {
+  stdout = """
+    --- /dev/null
+    +++ b/m/rules.mk
+    @@ -0,0 +1 @@
+    +A = yes# why
+    --- a/m/b/rules.mk
+    +++ b/m/b/rules.mk
+    @@ -1 +0,0 @@
+    -A = yes# why
+    --- a/m/c/rules.mk
+    +++ b/m/c/rules.mk
+    @@ -1 +0,0 @@
+    -A = yes# why
+
+    """
+  expect_output("patch", [("m/b", "A = yes# why\n"), ("m/c", "A = yes# why\n")], stdout)
+}
+
+test "a moved line that loses its comment keeps its space, before a bare #" with scenarios {
+  stdout = """
+    --- /dev/null
+    +++ b/m/rules.mk
+    @@ -0,0 +1 @@
+    +A = yes   #
+    --- a/m/b/rules.mk
+    +++ b/m/b/rules.mk
+    @@ -1 +0,0 @@
+    -A = yes   # left
+    --- a/m/c/rules.mk
+    +++ b/m/c/rules.mk
+    @@ -1 +0,0 @@
+    -A = yes   # right
+
+    """
+  expect_output(
+    "patch",
+    [("m/b", "A = yes   # left\n"), ("m/c", "A = yes   # right\n"), ("m/d", "A = yes\n")],
+    stdout,
+  )
+}
+
+test "a tab after a value counts, but not space before it or the CR of a CR LF" with scenarios {
+  stdout = """
+    A
+      - m/b/rules.mk:1: A = yes  (not needed)
+
+    B
+      - m/b/rules.mk:2: B = 1  (not needed)
+
+    6 lines would become 4, with the same settings for 2 boards.
+
+    """
+  expect_output(
+    "propose",
+    [
+      ("m", "A = yes  # on\r\nB = 1\r\n"),
+      ("m/b", "A =   yes  \nB = 1\n"),
+      ("m/c", "A = yes\t# on\nB = 2\n"),
+    ],
+    stdout,
+  )
+}
+
+test "show keeps the space in the middle of a list, and leaves off that at its end" with scenarios {
+  stdout = """
+    m/b
+      SRC = a.c   b.c
+          SRC = a.c  (m/rules.mk:1)
+          SRC += b.c  (m/b/rules.mk:1)
+
+    """
+  expect_output(
+    "show",
+    [("m", "SRC = a.c  # base\n"), ("m/b", "SRC += b.c \t\u{b}# own\n")],
+    stdout,
+  )
+}
