@@ -1,19 +1,16 @@
 // Plans random trees, and judges the result by a model that's written from the brief alone.
-import ./worlds { Lines, Twists, world }
+import ./worlds { Lines, Twists, appended, assignments, world }
 
 // Reads the files' text as make would. `given` is what the build itself has set for K.
 fn model(files: [RulesFile], chain: [Size], given: Str?) -> Map<Text, Text> {
   var values = Map<Text, Text>()
   if given is some(value) { values["K"] = value }
   for id in chain {
-    for line in files[id].text.replace("\\\n", " ").lines() {
-      words = line.cut('#').0.words().list()
-      [key, operator, ..] = words else continue
-      value = words[2..].join(" ")
-      if operator == "=" or not values.has(key) {
-        values[key] = value
-      } else if operator == "+=" {
-        values[key] = "{values[key]} {value}".trim()
+    for line in assignments("", files[id].text) {
+      if line.operator == "=" or not values.has(line.key) {
+        values[line.key] = line.value
+      } else if line.operator == "+=" {
+        values[line.key] = appended(values[line.key], line.value)
       }
     }
   }

@@ -1,5 +1,5 @@
 // Compares all that `show` prints for random trees with a model that reads the files' text itself.
-import ./worlds { Lines, Source, Twists, assignments, file_in, world }
+import ./worlds { Lines, Source, Twists, appended, assignments, file_in, world }
 
 // A value starts at the last `=`, or else at the key's first line, and takes every later `+=`.
 fn sources(lines: [Source]) -> List<Source> {
@@ -21,7 +21,8 @@ fn expected(tree: Tree, board: Board) -> Text {
     if named is [only] {
       text.add("  {only}")
     } else {
-      whole = Source { ..used[0], words: used.flat_map(source => source.words) }
+      var whole = copy used[0]
+      for source in used[1..] { whole.value = appended(whole.value, source.value) }
       text.add("  {whole.text()}\n")
       for part in named { text.add("      {part}") }
     }

@@ -20,9 +20,12 @@ pub table Spot | path: Str {
 pub table Line | text: Str {
   set_a        | "K = a\n"
   set_b        | "K = b # why\n"
+  set_b_spaced | "K = b \n"
+  set_b_tight  | "K = b# why\n"
   set_a_x      | "K = a \\\n  x\n"
   set_none     | "K =\n"
   add_x        | "K += x\n"
+  add_x_spaced | "K += x  # why\n"
   add_y        | "K += y\n"
   default      | "K ?= b\n"
   other        | "L = a\n"
@@ -65,16 +68,16 @@ pub fn world(common: [Lines; 4], own: [Lines?; 12], twists: [Twist]) -> Tree {
   tree_of(entries.map(((path, text)) => (path[..], text[..])))
 }
 
-pub data Source { key: Text, operator: Text, words: List<Text>, place: Text }
+pub data Source { key: Text, operator: Text, value: Text, place: Text }
 
 // Reads one of these trees' files without the real parser.
 // A line that ends in a backslash goes on, and is named by the number of its first part.
 pub fn assignments(file: Str, text: Str) -> List<Source> {
   var found = List<Source>(), number = 1
-  for joined in text.replace("\\\n", "\u{0}").split('\n') {
-    words = joined.replace("\u{0}", " ").cut('#').0.words().map(word => "{word}")
-    if words is [key, operator, ..] {
-      found.push(Source { key, operator, words: copy words[2..], place: "{file}:{number}" })
+  for joined in text.replace("\r\n", "\n").replace("\\\n  ", "\u{0}").split('\n') {
+    if joined.replace("\u{0}", "").cut('#').0.cut(' ') is (key, some(rest)) {
+      (operator, value) = rest.cut(' ')
+      found.push(Source { key, operator, value: value else "", place: "{file}:{number}" })
     }
 
     number += 1 + joined.count("\u{0}")
@@ -83,6 +86,12 @@ pub fn assignments(file: Str, text: Str) -> List<Source> {
   found
 }
 
-pub fn Source.text(self) -> Text { "{@key} {@operator} {@words.join(" ")}".trim() }
+// As it's printed, without the space at its end.
+pub fn Source.text(self) -> Text { "{@key} {@operator} {@value}".trim() }
+
+// What make's += gives. It puts a space between the two parts, unless either is empty.
+pub fn appended(value: Str, more: Str) -> Text {
+  if value.is_empty() or more.is_empty() { "{value}{more}" } else { "{value} {more}" }
+}
 
 pub fn file_in(folder: Str) -> Text { "{folder}/rules.mk".trim_prefix("/") }

@@ -2,8 +2,8 @@
 """Builds random trees with real links and unreadable files, and finds their boards by itself.
 
 `show` has to list just those boards, with the settings that GNU make gives them. Once the patch is
-applied they have to be the same, even for a board that only make can read, and no file above or
-below an unreadable branch may differ.
+applied they have to be the same byte for byte, even for a board that only make can read, and no
+file above or below an unreadable branch may differ.
 """
 import os
 import random
@@ -17,6 +17,7 @@ KEYS = ["MCU", "LED", "SRC"]
 LINES = [
     "MCU = avr", "MCU := arm", "MCU ?= risc", "LED = yes", "LED=no", "LED =", "# note",
     "SRC += a.c", "SRC += b.c", "SRC = a.c", "SRC = a.c \\\n\tb.c", "SRC +=", "LED = yes   # why",
+    "LED = yes   ", "LED = yes# why", "SRC += a.c  # why",
 ]
 UNREADABLE = [b"ifdef LED\nMCU = avr\nendif\n", b"SRC += $(MCU).c\n", b"# caf\xe9\n", b"# \0\n"]
 OUTSIDE = Path("outside").absolute()
@@ -179,7 +180,7 @@ def shown(walk):
         assert heading not in boards, heading
         settings = re.findall(r"^  (\w+) \S?= ?(.*?)(?: *\(.*\))?$", section, re.M)
         is_known = rows != ["  unknown: a settings file can't be read"]
-        boards[heading] = {key: value.split() for key, value in settings} if is_known else None
+        boards[heading] = dict(settings) if is_known else None
     return boards
 
 
@@ -190,8 +191,12 @@ def ask_make(top, board):
     printed = subprocess.check_output(
         ["make", "-rsf", "-"], input=makefile, text=True, stderr=subprocess.DEVNULL,
         env={"PATH": os.environ["PATH"]})
-    rows = [line.split() for line in printed.splitlines()]
-    return {key: words for key, origin, *words in rows if origin != "undefined"}
+    rows = [line.split(" ", 2) for line in printed.splitlines()]
+    return {key: value for key, origin, value in rows if origin != "undefined"}
+
+
+def as_shown(settings):
+    return {key: value.rstrip() for key, value in settings.items()}
 
 
 def made(walk):
@@ -220,7 +225,7 @@ for seed in range(640):
     walk = Walk(top)
     boards, lines_before = made(walk), line_count(folders)
     frozen = {folder: contents(folder / "rules.mk") for folder in walk.frozen}
-    known = {heading: None if heading in walk.unknown else boards[heading] for heading in boards}
+    known = {heading: None if heading in walk.unknown else as_shown(boards[heading]) for heading in boards}
     assert shown(walk) == known, seed
 
     patch = run("patch", walk)
