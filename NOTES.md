@@ -4,8 +4,8 @@
 None.
 
 ## Rules that must always hold
-1. After the whole proposal is applied, every board has exactly the settings that it had, with its
-   lists in the same order. That includes the boards that are reached through aliases.
+1. After the whole proposal is applied, make gives every board the values that it had, byte for
+   byte, with its lists in the same order. That includes the boards that are reached through aliases.
 2. Nothing is lifted above a branch that couldn't be read. No file above it changes at all, and
    nor does any that's below an unreadable file or that one is seen to include.
 3. A proposal never makes the tree longer.
@@ -38,7 +38,9 @@ Reading
   back to a folder that's already on the path. So does a `rules.mk` link that leaves the tree.
 - A folder that can't be listed counts as holding no board, so one with a `rules.mk` above it may be
   shown as a board itself.
-- Space around a value is ignored, and space inside it is kept.
+- A value is what GNU make takes it to be. Space before it is dropped. Space after it, up to the
+  comment or the line break, is part of it, and stays in the middle of a list when `+=` follows. The
+  CR of a CR LF isn't part of it. Space means a space, a tab, a CR, a vertical tab or a form feed.
 - An empty value differs from an unset key, so a board never gains a key that it didn't have.
 - A value that begins with `+=` or `?=` differs from one that begins with `=`, since the build may
   have given the key a value of its own. `show` prints which it is.
@@ -60,4 +62,7 @@ Proposing
   with such aliases, or with shared files, the proposal is safe but may not be the shortest.
 - A moved line is written afresh on one line. It keeps its trailing comment if every line that it
   replaces had that comment. A comment on a line of its own stays where it is.
+- A moved line or an exception keeps its value exactly, so the `#` comes straight after the value. If
+  the value ends in space and has no comment, the line ends in a bare `#`, so that an editor that
+  trims lines can't change a board. An empty value is written as `A =` or `A =  # why`.
 - Line counts include comments and blank lines, and count a shared file under each of its names.

@@ -38,6 +38,12 @@ Build it with `stet build`, which writes `tmp/main`.
     …
     13 lines would become 9, with the same settings for 5 boards.
 
+**Two lines that look alike may both stay.** To make, the space after a value is part of it, up to
+the comment or the line break. So `A = yes   # why` gives another value than `A = yes`, as a keymap's
+`ifeq ($(A),yes)` would notice, and the survey compares values byte for byte. But `show` and `propose`
+leave off the space at the very end of each value that they print. `patch` keeps it, and ends the
+line with a bare `#` if there's no comment, so that an editor won't trim it.
+
 `patch DIR` prints the same proposal for `patch -p1` or `git apply -p1`. Apply all of it, since
 its edits depend on each other, and add `--binary` to `patch` if any file has CR LF line endings.
 
@@ -56,12 +62,6 @@ its edits depend on each other, and add `--binary` to `patch` if any file has CR
 A tree of 20,000 boards and 320,000 lines takes about 3 seconds and 430 MB.
 
 ## Limits
-- **Space around a value is ignored, though make keeps what comes after it.** With `A = yes   # why`
-  in `m/rules.mk` and `A = yes` in `m/b/rules.mk`, the second line is dropped, and make's value for
-  `m/b` goes from "yes" to "yes" with three spaces after it. A line that moves is written afresh, so
-  its own trailing space can change too, and after a `+=` that space is in the middle of the list.
-  The words stay the same, but a build that tests `ifeq ($(A),yes)` without `$(strip …)` would
-  notice. Wherever this page says that settings are the same, it means apart from that space.
 - **`:=` counts as `=`,** and is written so if its line moves. A build that later adds `A += $(B)`
   would then expand `B` when `A` is used, and not at once.
 - **A board that the survey can't follow isn't always protected.** A folder that can't be listed, or
@@ -100,10 +100,10 @@ and it would panic, printing no proposal, if they failed. It's proved that in wh
   files. On random trees with real links and unreadable files, the boards and problems have to be
   those that a separate walk finds. Folders and files that the kernel really denies are tried in fixed
   cases, which are skipped on a machine that can't deny anything. Bind mounts aren't tried.
-- That make reads a file as the survey does. On those trees, GNU make has to agree with `show`, word
-  for word, both before and after `patch` or `git apply` has applied the proposal. Its settings
-  for the boards that `show` calls unknown have to stay the same too. Random lines of awkward
-  characters are compared byte for byte, apart from trailing space.
+- That make reads a file as the survey does. On those trees, GNU make has to agree with `show`, and
+  has to give every board the same values, byte for byte, once `patch` or `git apply` has applied the
+  proposal. That includes the boards that `show` calls unknown. Random lines of awkward characters
+  are compared in the same way.
 - Printing. On random trees, the files and lines that `show` prints are compared with a plain model,
   and the edits, line numbers and totals that `propose` prints are compared with what `patch` prints.
 - The reason that's given for each edit, and what becomes of comments.

@@ -137,7 +137,8 @@ fn rewrite_lines(text: Str, edits: [Edit]) -> Text {
       :remove(place) => for number in place.first_line..=place.last_line {
         lines[number - 1].clear()
       }
-      :insert(before_line) => inserted[before_line - 1].add("{change.new_line()}{ending}")
+      :insert(before_line) =>
+        inserted[before_line - 1].add("{change.rule.line(change.comment)}{ending}")
     }
   }
 
@@ -154,14 +155,6 @@ fn rewrite_lines(text: Str, edits: [Edit]) -> Text {
   }
 
   rewritten
-}
-
-fn Edit.new_line(self) -> Text {
-  if @comment.is_empty() { return @rule.text() }
-
-  // A backslash at the very end would make the next line part of the comment.
-  guard = if @comment.ends_with("\\") { " " } else { "" }
-  "{@rule.text()}  # {@comment}{guard}"
 }
 
 fn lines_with_endings(text: Str) -> List<Text> {

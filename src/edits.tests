@@ -2,13 +2,24 @@ import ./helpers { changes, tree_of }
 import ./plan { plan }
 
 test "a comment that every copy has goes up with the line" {
-  expect changes([("m/a", "A = 1 # Audio\n"), ("m/b", "A=1\t#Audio\n")])
-    == [("m", "A = 1  # Audio\n"), ("m/a", ""), ("m/b", "")]
+  expect changes([("m/a", "A = 1 # Audio\n"), ("m/b", "A=1 #Audio\n")])
+    == [("m", "A = 1 # Audio\n"), ("m/a", ""), ("m/b", "")]
 }
 
 test "a comment about one board doesn't" {
-  expect changes([("m/a", "A = 1 # x\n"), ("m/b", "A = 1\n"), ("m/c", "A = 1 # x\n")])[0]
+  expect changes([("m/a", "A = 1# x\n"), ("m/b", "A = 1\n"), ("m/c", "A = 1# x\n")])[0]
     == ("m", "A = 1\n")
+}
+
+test "a moved value that ends in any kind of space gets a bare #" {
+  space = each(" ", "\t", "\r", "\u{b}", "\u{c}")
+  text = "A = 1{space}"
+  expect changes([("m/a", text), ("m/b", text)])[0] == ("m", "A = 1{space}#\n")
+}
+
+test "an empty value has no space to keep" {
+  expect changes([("m/a", "A =# x\n"), ("m/b", "A =     # x\n")])[0] == ("m", "A =  # x\n")
+  expect changes([("m/a", "A = \n"), ("m/b", "A =  # x\n")])[0] == ("m", "A =\n")
 }
 
 test "an exception keeps the comment of the line that it comes from" {
@@ -17,12 +28,12 @@ test "an exception keeps the comment of the line that it comes from" {
     ("m/a", "A = 2\n"),
     ("m/b", "A = 2\n"),
     ("m/c", "board"),
-  ])[3] == ("m/c", "A = 1  # x\n")
+  ])[3] == ("m/c", "A = 1 # x\n")
 }
 
 test "a moved comment that ends in a backslash doesn't swallow the next line" {
   text = "A = 1 # /\\ \nB = 1\n"
-  expect changes([("m/a", text), ("m/b", text)])[0] == ("m", "A = 1  # /\\ \nB = 1\n")
+  expect changes([("m/a", text), ("m/b", text)])[0] == ("m", "A = 1 # /\\ \nB = 1\n")
 }
 
 test "a last line that ends in a backslash and a lone CR doesn't swallow a new one" {

@@ -4,9 +4,9 @@ test "a copy of an inherited line is dropped, and the original stays" {
   expect changes([("m", "A = 1\n"), ("m/a", "A := 1\nB = 2\n")]) == [("m/a", "B = 2\n")]
 }
 
-// make keeps the space before a comment, so README.md gives this as a limit.
-test "space around a value doesn't make it a different one" {
-  expect changes([("m", "A = yes   # why\n"), ("m/b", "A = yes\n")]) == [("m/b", "")]
+test "space after a value makes it a different one, and space before it doesn't" {
+  expect changes([("m", "A = yes   # why\n"), ("m", "board"), ("m/b", "A = yes\n")]) == []
+  expect changes([("m", "A = yes   # why\n"), ("m/b", "A=yes   \n")]) == [("m/b", "")]
 }
 
 test "a line that every board overrides is dropped" {

@@ -9,7 +9,8 @@ pub table Operator | symbol: Str {
 }
 
 // One assignment. `words` is the value split at each single space, so joining them gives the value
-// back exactly, and appending to a list is the same as appending its words.
+// back exactly, and appending to a list is the same as appending its words. As in make, the value
+// includes any space after it, so it may end in empty words.
 pub data Rule { key: Text, operator: Operator, words: List<Text> }
 
 // Where a rule is written. It covers several lines if they're joined by backslashes.
@@ -126,20 +127,19 @@ data Assignment { rule: Rule, comment: Text }
 // Reads lines that backslashes join into one. Returns none if that's blank or only a comment.
 fn read_statement(lines: [Str]) -> Assignment? {
   var joined = ""
-  for line in lines { join_line(edit joined, line.strip_suffix("\\") else line) }
+  for line in lines { join_line(edit joined, line) }
 
   (before_comment, comment) = joined.cut('#')
-  code = before_comment.trim_chars(spaces)
+  code = before_comment.trim_start_chars(spaces)
   if code.is_empty() { return none }
   Assignment { rule: parse_rule(code), comment: (comment else "").trim() }
 }
 
 // As in make, a backslash and all the blank space around it become one space.
 fn join_line(edit joined: Text, line: Str) {
-  part = line.trim_chars(blanks)
-  if part.is_empty() { return }
-  if not joined.is_empty() { joined.push(' ') }
-  joined.add(part)
+  part = line.trim_start_chars(blanks)
+  continued = part.strip_suffix("\\") else return joined.add(part)
+  if not continued.is_empty() { joined.add("{continued.trim_end_chars(blanks)} ") }
 }
 
 fn parse_rule(code: Str) -> Rule {
@@ -154,11 +154,11 @@ fn parse_rule(code: Str) -> Rule {
     else => fail Fault.not_assignment
   }
 
-  value = rest.trim_chars(spaces)
+  value = rest.trim_start_chars(spaces)
   if value.contains("$") { fail Fault.refers_to_variable }
 
-  // It would escape the # of a comment, or swallow the next line once the rule was moved.
-  if value.ends_with("\\") { fail Fault.stray_backslash }
+  // It would escape the # of a comment, or swallow the next line once its space was trimmed.
+  if value.trim_end_chars(spaces).ends_with("\\") { fail Fault.stray_backslash }
 
   var words = List<Text>()
   if not value.is_empty() {
@@ -168,9 +168,29 @@ fn parse_rule(code: Str) -> Rule {
   Rule { key: code[..key_end], operator, words }
 }
 
-pub fn Rule.text(self) -> Text {
+fn Rule.code(self) -> Text {
   if @words.is_empty() { return "{@key} {@operator.symbol}" }
   "{@key} {@operator.symbol} {@words.join(" ")}"
+}
+
+// For people to read. It leaves off the space after the value, so only `line` may go in a file.
+pub fn Rule.text(self) -> Text { @code().trim_end_chars(spaces) }
+
+// The line to write for a rule, without its line break. It keeps the value exactly.
+pub fn Rule.line(self, comment: Str) -> Text {
+  code = @code()
+
+  // A bare # keeps the value's last space from an editor that trims lines.
+  if comment.is_empty() {
+    return if code == @text() { code } else { "{code}#" }
+  }
+
+  // Space before the # would join any value but an empty one.
+  gap = if @words.is_empty() { "  " } else { "" }
+
+  // A backslash at the very end would make the next line part of the comment.
+  guard = if comment.ends_with("\\") { " " } else { "" }
+  "{code}{gap}# {comment}{guard}"
 }
 
 // Counts every line, even a blank one, a comment or a last one that has no line break.

@@ -1,17 +1,35 @@
-fn rules_of(text: Str) -> List<Text> { RulesFile.parse(text).rules.map(rule => rule.text()) }
+fn rules_of(text: Str) -> List<Text> { RulesFile.parse(text).rules.map(rule => rule.line("")) }
 
 test "each operator is read, however it's spaced" {
   expect rules_of("A=1\n B := 2 \n\tC\t+=\t3 4\nD ?=\nE = -DX=1")
-    == ["A = 1", "B = 2", "C += 3 4", "D ?=", "E = -DX=1"]
+    == ["A = 1", "B = 2 #", "C += 3 4", "D ?=", "E = -DX=1"]
 }
 
 test "the space inside a value is kept" {
   expect rules_of("NAME = \"a  b\"\n") == ["NAME = \"a  b\""]
 }
 
+fn value_of(text: Str) -> Text { RulesFile.parse(text).rules[0].words.join(" ") }
+
+test "the space after a value is kept, up to the comment or the line break" {
+  space = each(" ", "   ", "\t", " \u{b}", "\u{c} ", "\r ")
+  end = each("", "\n", "\r\n", "#\n", "# why \n")
+  expect value_of("A = {space}x{space}{end}") == "x{space}"
+  expect value_of("A ={space}{end}") == ""
+}
+
+test "a CR is part of a value unless a LF follows it" {
+  expect value_of(each("A = x\r", "A = x\r\r\n", "A = x\r#\n")) == "x\r"
+}
+
+test "a backslash after a value leaves one space" {
+  expect value_of(each("A = x\\\n\n", "A = x \t\\\n  \\\n  # why\n")) == "x "
+  expect value_of("A = x  \\\n  y  \n") == "x y  "
+}
+
 test "comments, blank lines and CR LF aren't part of any value" {
   file = RulesFile.parse("# top\r\n\r\nA = 1  # why $ #\r\nB = 2\r\n")
-  expect file.rules.map(rule => rule.text()) == ["A = 1", "B = 2"]
+  expect file.rules.map(rule => rule.words.join(" ")) == ["1  ", "2"]
   expect file.places == [
     Place { first_line: 3, last_line: 3, comment: "why $ #" },
     Place { first_line: 4, last_line: 4, comment: "" },
@@ -73,7 +91,9 @@ test "any rule that's read can be written on a line, and reads back the same" (
   pieces: List<Piece>,
 ) {
   file = RulesFile.parse("A =" + pieces.map(piece => piece.text).join("")) catch _ { return }
-  written = file.rules.map(rule => "{rule.text()}\n").join("")
+  comment = each("", "why", "\\")
+  ending = each("\n", "\r\n")
+  written = file.rules.map(rule => "{rule.line(comment)}{ending}").join("")
   expect RulesFile.parse(written).rules == file.rules
 }
 
