@@ -258,3 +258,44 @@ test "show keeps the space in the middle of a list, and leaves off that at its e
     stdout,
   )
 }
+
+test "a := line is still one when it moves, and doesn't stand in for a = line" with scenarios {
+  stdout = """
+    SRC
+      + m/rules.mk: SRC := a.c  (replaces 2 lines below)
+      - m/b/rules.mk:1: SRC := a.c  (moves up)
+      - m/c/rules.mk:1: SRC := a.c  (moves up)
+
+    3 lines would become 2, with the same settings for 3 boards.
+
+    """
+  expect_output(
+    "propose",
+    [("m/b", "SRC := a.c\n"), ("m/c", "SRC := a.c\n"), ("m/d", "SRC = a.c\n")],
+    stdout,
+  )
+}
+
+test "a = line doesn't stand in for a := line" with scenarios {
+  expect_output(
+    "propose",
+    [("m", "SRC = a.c\n"), ("m/b", "SRC := a.c\n"), ("m/c", "MCU = avr\n")],
+    "Nothing to propose for 2 boards in 3 lines.\n",
+  )
+}
+
+test "show prints := for a value that += extends and ?= leaves alone" with scenarios {
+  stdout = """
+    m/b
+      MCU := avr  (m/rules.mk:2)
+      SRC := a.c   b.c
+          SRC := a.c  (m/rules.mk:1)
+          SRC += b.c  (m/b/rules.mk:1)
+
+    """
+  expect_output(
+    "show",
+    [("m", "SRC := a.c  # base\nMCU := avr   # chip\n"), ("m/b", "SRC += b.c # own\nMCU ?= arm\n")],
+    stdout,
+  )
+}
