@@ -1,16 +1,18 @@
 // Plans random trees, and judges the result by a model that's written from the brief alone.
 import ./worlds { Lines, Twists, appended, assignments, world }
 
-// Reads the files' text as make would. `given` is what the build itself has set for K.
-fn model(files: [RulesFile], chain: [Size], given: Str?) -> Map<Text, Text> {
-  var values = Map<Text, Text>()
-  if given is some(value) { values["K"] = value }
+// Reads the files' text as make would, and gives each key's kind and value. `given` is what the
+// build itself has set for K.
+fn model(files: [RulesFile], chain: [Size], given: Str?) -> Map<Text, (Text, Text)> {
+  var values = Map<Text, (Text, Text)>()
+  if given is some(value) { values["K"] = ("given", value) }
   for id in chain {
     for line in assignments("", files[id].text) {
-      if line.operator == "=" or not values.has(line.key) {
-        values[line.key] = line.value
+      if line.starts_again() or not values.has(line.key) {
+        values[line.key] = (line.operator, line.value)
       } else if line.operator == "+=" {
-        values[line.key] = appended(values[line.key], line.value)
+        (kind, value) = values[line.key]
+        values[line.key] = (kind, appended(value, line.value))
       }
     }
   }

@@ -1,9 +1,10 @@
 // Compares all that `show` prints for random trees with a model that reads the files' text itself.
 import ./worlds { Lines, Source, Twists, appended, assignments, file_in, world }
 
-// A value starts at the last `=`, or else at the key's first line, and takes every later `+=`.
+// A value starts at the last `=` or `:=`, or else at the key's first line, and takes every later
+// `+=`.
 fn sources(lines: [Source]) -> List<Source> {
-  start = lines.find_last_where(source => source.operator == "=") else 0
+  start = lines.find_last_where(source => source.starts_again()) else 0
   [lines[start]] + lines[start + 1..].filter(source => source.operator == "+=")
 }
 

@@ -19,6 +19,7 @@ pub table Spot | path: Str {
 
 pub table Line | text: Str {
   set_a        | "K = a\n"
+  set_a_simple | "K := a\n"
   set_b        | "K = b # why\n"
   set_b_spaced | "K = b \n"
   set_b_tight  | "K = b# why\n"
@@ -85,6 +86,8 @@ pub fn assignments(file: Str, text: Str) -> List<Source> {
 
   found
 }
+
+pub fn Source.starts_again(self) -> Bool { @operator == "=" or @operator == ":=" }
 
 // As it's printed, without the space at its end.
 pub fn Source.text(self) -> Text { "{@key} {@operator} {@value}".trim() }

@@ -2,8 +2,8 @@
 """Builds random trees with real links and unreadable files, and finds their boards by itself.
 
 `show` has to list just those boards, with the settings that GNU make gives them. Once the patch is
-applied they have to be the same byte for byte, even for a board that only make can read, and no
-file above or below an unreadable branch may differ.
+applied they have to be the same in kind and byte for byte, even for a board that only make can
+read, and no file above or below an unreadable branch may differ.
 """
 import os
 import random
@@ -17,7 +17,7 @@ KEYS = ["MCU", "LED", "SRC"]
 LINES = [
     "MCU = avr", "MCU := arm", "MCU ?= risc", "LED = yes", "LED=no", "LED =", "# note",
     "SRC += a.c", "SRC += b.c", "SRC = a.c", "SRC = a.c \\\n\tb.c", "SRC +=", "LED = yes   # why",
-    "LED = yes   ", "LED = yes# why", "SRC += a.c  # why",
+    "LED = yes   ", "LED = yes# why", "SRC += a.c  # why", "MCU = arm", "SRC := a.c",
 ]
 UNREADABLE = [b"ifdef LED\nMCU = avr\nendif\n", b"SRC += $(MCU).c\n", b"# caf\xe9\n", b"# \0\n"]
 OUTSIDE = Path("outside").absolute()
@@ -178,25 +178,35 @@ def shown(walk):
     for section in filter(None, run("show", walk).split("\n\n")):
         heading, *rows = section.splitlines()
         assert heading not in boards, heading
-        settings = re.findall(r"^  (\w+) \S?= ?(.*?)(?: *\(.*\))?$", section, re.M)
+        settings = re.findall(r"^  (\w+) (\S?=) ?(.*?)(?: *\(.*\))?$", section, re.M)
         is_known = rows != ["  unknown: a settings file can't be read"]
-        boards[heading] = dict(settings) if is_known else None
+        boards[heading] = {key: (kind, value) for key, kind, value in settings} if is_known else None
     return boards
 
 
 def ask_make(top, board):
+    """Each key's kind and value. The kind shows in what the files do to a value that the build gave."""
     folders = [folder for folder in [*reversed(board.parents), board] if folder.is_relative_to(top)]
-    makefile = "".join(f"-include {os.path.relpath(folder)}/rules.mk\n" for folder in folders)
-    makefile += "".join(f"$(info {key} $(origin {key}) $({key}))\n" for key in KEYS) + "all: ;@:\n"
+    build = "".join(f"-include {os.path.relpath(folder)}/rules.mk\n" for folder in folders)
+    build += "".join(f"$(info $(flavor {key}) $({key}))\n" for key in KEYS)
+    makefile = build + "".join(f"{key} = given\n" for key in KEYS) + build + "all: ;@:\n"
     printed = subprocess.check_output(
         ["make", "-rsf", "-"], input=makefile, text=True, stderr=subprocess.DEVNULL,
         env={"PATH": os.environ["PATH"]})
-    rows = [line.split(" ", 2) for line in printed.splitlines()]
-    return {key: value for key, origin, value in rows if origin != "undefined"}
+    rows = [line.split(" ", 1) for line in printed.splitlines()]
+    return {key: (kind_of(flavor, value, with_given), value)
+            for key, (flavor, value), (_, with_given) in zip(KEYS, rows, rows[len(KEYS):])
+            if flavor != "undefined"}
+
+
+def kind_of(flavor, value, with_given):
+    if with_given == value:
+        return ":=" if flavor == "simple" else "="
+    return "+=" if with_given == "given" + (value and f" {value}") else "?="
 
 
 def as_shown(settings):
-    return {key: value.rstrip() for key, value in settings.items()}
+    return {key: (kind, value.rstrip()) for key, (kind, value) in settings.items()}
 
 
 def made(walk):
