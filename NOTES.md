@@ -5,7 +5,8 @@ None.
 
 ## Rules that must always hold
 1. After the whole proposal is applied, make gives every board the values that it had, byte for
-   byte, with its lists in the same order. That includes the boards that are reached through aliases.
+   byte, with its lists in the same order, and each of the same kind: `=`, `:=`, `+=` or `?=`. That
+   includes the boards that are reached through aliases.
 2. Nothing is lifted above a branch that couldn't be read. No file above it changes at all, and
    nor does any that's below an unreadable file or that one is seen to include.
 3. A proposal never makes the tree longer.
@@ -44,6 +45,9 @@ Reading
 - An empty value differs from an unset key, so a board never gains a key that it didn't have.
 - A value that begins with `+=` or `?=` differs from one that begins with `=`, since the build may
   have given the key a value of its own. `show` prints which it is.
+- A value that begins with `:=` differs from one that begins with `=`, and neither line stands in for
+  the other. `show`, `propose` and `patch` all print `:=` for it. A later `+=` extends it, and a later
+  `?=` does nothing to it.
 
 Proposing
 - An unreadable branch may hide a link or an include that leads back into the tree. The rest of the

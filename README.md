@@ -44,6 +44,8 @@ the comment or the line break. So `A = yes   # why` gives another value than `A 
 leave off the space at the very end of each value that they print. `patch` keeps it, and ends the
 line with a bare `#` if there's no comment, so that an editor won't trim it.
 
+Nor does `A := x` stand in for `A = x`, since make treats a keymap's `A += $(B)` differently after each.
+
 `patch DIR` prints the same proposal for `patch -p1` or `git apply -p1`. Apply all of it, since
 its edits depend on each other, and add `--binary` to `patch` if any file has CR LF line endings.
 
@@ -62,8 +64,6 @@ its edits depend on each other, and add `--binary` to `patch` if any file has CR
 A tree of 20,000 boards and 320,000 lines takes about 3 seconds and 430 MB.
 
 ## Limits
-- **`:=` counts as `=`,** and is written so if its line moves. A build that later adds `A += $(B)`
-  would then expand `B` when `A` is used, and not at once.
 - **A board that the survey can't follow isn't always protected.** A folder that can't be listed, or
   isn't surveyed, may hide a link to anywhere. An include is noticed only if an unreadable `rules.mk`
   spells out the path, as in `include keyboards/acme/rules.mk`, and not if it goes through a variable
@@ -81,13 +81,15 @@ anything is printed.
   chain of folders, so its name is only tested, as is listing two aliases that share a chain.
 - Each rule is what the lines at its line number say. No assignment is skipped or put out of order.
   Reading a single statement, as a rule or as a comment, is only tested.
-- A board's settings are what `=`, `+=` and `?=` make of its rules, with no key missing or added.
-  Each value names just the files and lines that count, and those lines add up to exactly that value.
+- A board's settings are what `=`, `:=`, `+=` and `?=` make of its rules, with no key missing or
+  added. Each value names just the files and lines that count, and those lines add up to exactly that
+  value.
 - The program only reads files. It never writes one.
 
 **Checked on every run.** The planner isn't proved. Its edited files are parsed again and checked,
 and it would panic, printing no proposal, if they failed. It's proved that in whatever passes:
-- every board has the same settings as before, with its lists in the same order, by every alias;
+- every board has the same values as before, as the survey reads them, byte for byte and each of the
+  same kind, by every alias;
 - no folder becomes a board or stops being one;
 - no file changes above an unreadable branch, or for a board below an unreadable file;
 - no file that was found to have two names, or to be included, is changed or created;
@@ -101,9 +103,9 @@ and it would panic, printing no proposal, if they failed. It's proved that in wh
   those that a separate walk finds. Folders and files that the kernel really denies are tried in fixed
   cases, which are skipped on a machine that can't deny anything. Bind mounts aren't tried.
 - That make reads a file as the survey does. On those trees, GNU make has to agree with `show`, and
-  has to give every board the same values, byte for byte, once `patch` or `git apply` has applied the
-  proposal. That includes the boards that `show` calls unknown. Random lines of awkward characters
-  are compared in the same way.
+  has to give every board the same values, byte for byte and each of the same kind, once `patch` or
+  `git apply` has applied the proposal. That includes the boards that `show` calls unknown. Random
+  lines of awkward characters are compared byte for byte too.
 - Printing. On random trees, the files and lines that `show` prints are compared with a plain model,
   and the edits, line numbers and totals that `propose` prints are compared with what `patch` prints.
 - The reason that's given for each edit, and what becomes of comments.

@@ -46,7 +46,7 @@ pub fn Draft.recipe(self, folders: [FolderId], inherited: [RuleId] = []) -> Reci
     lines = @planned.get(folder) else continue
     for id in lines {
       match @rules[id].operator {
-        :set => recipe = [id]
+        :set | :set_simple => recipe = [id]
         :append => recipe.push(id)
         :set_if_unset => if recipe.is_empty() { recipe.push(id) }
       }
@@ -59,7 +59,7 @@ pub fn Draft.recipe(self, folders: [FolderId], inherited: [RuleId] = []) -> Reci
 // Whether the planned lines in these folders make the inherited value irrelevant.
 pub fn Draft.replaces_value(self, folders: [FolderId]) -> Bool {
   folders.any(folder => {
-    @planned.get(folder) is some(lines) and lines.any(id => @rules[id].operator is :set)
+    @planned.get(folder) is some(lines) and lines.any(id => @rules[id].operator.replaces)
   })
 }
 

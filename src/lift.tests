@@ -23,6 +23,11 @@ test "an exception goes before the appends that build on it" {
     == [("m", "S = b\n"), ("m/a", ""), ("m/b", ""), ("m/c", "S = a\nS += x\n")]
 }
 
+test "an exception keeps its := and the space after its value" {
+  expect changes([("m", "S := a \n"), ("m/a", "S = a\n"), ("m/b", "S = a\n"), ("m/c", "S += x\n")])
+    == [("m", "S = a\n"), ("m/a", ""), ("m/b", ""), ("m/c", "S := a #\nS += x\n")]
+}
+
 test "a gain is found even if no single level shows it" {
   expect changes([
     ("m/p/v1", "A = 1\n"),

@@ -1,8 +1,8 @@
 // Finds the fewest lines that give each folder of a tree the value that it needs.
 //
-// A folder can pass on what it inherits, extend that with appends, or start again with a `=`. The
-// only values worth passing down are the needed recipes and their beginnings. So one pass upward
-// finds each folder's cheapest choice for each of those that it might inherit, and one pass
+// A folder can pass on what it inherits, extend that with appends, or start again with a `=` or a
+// `:=`. The only values worth passing down are the needed recipes and their beginnings. So one pass
+// upward finds each folder's cheapest choice for each of those that it might inherit, and one pass
 // downward reads the choices off. A lift and its exceptions both fall out of that.
 import ./draft { Recipe, RuleId }
 import ./rules { Rule }
@@ -124,7 +124,7 @@ fn best_choices(node: Node, outlook: Outlook, trie: Trie, rules: [Rule]) -> Choi
     }
 
     if written.cost < by_state[shorter].cost { by_state[shorter] = written }
-    if rules[rule].operator is :set and written.cost < otherwise.cost { otherwise = written }
+    if rules[rule].operator.replaces and written.cost < otherwise.cost { otherwise = written }
   }
 
   // Whatever is inherited, a folder may start again.

@@ -29,6 +29,9 @@ test "any change to a board is refused" {
     "A = 1\nS += x y\nB =\n",
     "A = 1\nS += y x\n",
     "A = 1\nS = x y\n",
+    "A := 1\nS += x y\n",
+    "A = 1 # why\nS += x y\n",
+    "A = 1\nS += x \nS += y\n",
   )
   expect propose(tree_of([("a", "A = 1\nS += x\nS += y\n")]), [("a", text)]) fails :changes_a_board
 }

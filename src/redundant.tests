@@ -1,12 +1,18 @@
 import ./helpers { changes }
 
 test "a copy of an inherited line is dropped, and the original stays" {
-  expect changes([("m", "A = 1\n"), ("m/a", "A := 1\nB = 2\n")]) == [("m/a", "B = 2\n")]
+  expect changes([("m", "A = 1\n"), ("m/a", "A=1\nB = 2\n")]) == [("m/a", "B = 2\n")]
 }
 
 test "space after a value makes it a different one, and space before it doesn't" {
   expect changes([("m", "A = yes   # why\n"), ("m", "board"), ("m/b", "A = yes\n")]) == []
   expect changes([("m", "A = yes   # why\n"), ("m/b", "A=yes   \n")]) == [("m/b", "")]
+}
+
+test "a := line is a copy only of another := line" {
+  expect changes([("m", "A := 1\n"), ("m", "board"), ("m/a", "A := 1\n"), ("m/b", "A = 1\n")])
+    == [("m/a", "")]
+  expect changes([("m", "A = 1\n"), ("m", "board"), ("m/a", "A := 1\n")]) == []
 }
 
 test "a line that every board overrides is dropped" {

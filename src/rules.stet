@@ -2,10 +2,13 @@
 
 pub const file_name = "rules.mk"
 
-pub table Operator | symbol: Str {
-  set              | "="
-  append           | "+="
-  set_if_unset     | "?="
+// `=` and `:=` give the same text, since no rule has a $. But after `:=`, make expands a keymap's
+// `A += $(B)` at once, and not when A is used. `replaces` is whether an inherited value is lost.
+pub table Operator | symbol: Str | replaces: Bool {
+  set              | "="         | true
+  set_simple       | ":="        | true
+  append           | "+="        | false
+  set_if_unset     | "?="        | false
 }
 
 // One assignment. `words` is the value split at each single space, so joining them gives the value
@@ -148,7 +151,8 @@ fn parse_rule(code: Str) -> Rule {
   if key_end == 0 { fail Fault.not_assignment }
 
   operator: Operator = match symbol {
-    "" | ":" => :set  // These differ only in when they expand a $, and no rule has one.
+    "" => :set
+    ":" => :set_simple
     "+" => :append
     "?" => :set_if_unset
     else => fail Fault.not_assignment

@@ -2,7 +2,7 @@ fn rules_of(text: Str) -> List<Text> { RulesFile.parse(text).rules.map(rule => r
 
 test "each operator is read, however it's spaced" {
   expect rules_of("A=1\n B := 2 \n\tC\t+=\t3 4\nD ?=\nE = -DX=1")
-    == ["A = 1", "B = 2 #", "C += 3 4", "D ?=", "E = -DX=1"]
+    == ["A = 1", "B := 2 #", "C += 3 4", "D ?=", "E = -DX=1"]
 }
 
 test "the space inside a value is kept" {

@@ -3,6 +3,7 @@ import ./rules { Operator, Rule }
 
 // `operator` is that of the rule that began the value. It matters because the build may give a key
 // a value before any file does: `+=` then extends that value, `?=` keeps it, and `=` replaces it.
+// `:=` replaces it too, and changes what a keymap's `+=` does.
 // `sources` has the positions of the rules that supplied the words.
 pub data Setting { operator: Operator, words: List<Text>, sources: List<Size> }
 
@@ -15,7 +16,7 @@ pub spec fn final_value(rules: [Rule], key: Text) -> Value? {
   if last.key != key { return inherited }
   above = inherited else return Value { operator: last.operator, words: last.words }
   match last.operator {
-    :set => Value { operator: :set, words: last.words }
+    :set | :set_simple => Value { operator: last.operator, words: last.words }
     :append => Value { operator: above.operator, words: above.words + last.words }
     :set_if_unset => above
   }
@@ -35,7 +36,7 @@ pub spec fn sources_of(rules: [Rule], key: Text) -> [Int] {
   inherited = sources_of(rules[..rules.size - 1], key)
   if last.key != key { return inherited }
   match last.operator {
-    :set => [rules.size - 1]
+    :set | :set_simple => [rules.size - 1]
     :append => inherited + [rules.size - 1]
     :set_if_unset => if inherited.is_empty() { [rules.size - 1] } else { inherited }
   }
@@ -51,7 +52,7 @@ pub fn resolve(rules: [Rule]) -> Map<Text, Setting> {
     invariant every key: Text { value_in(settings, key) == final_value(rules[..at], key) }
     invariant every key, setting in settings { setting.sources == sources_of(rules[..at], key) }
 
-    if rule.operator is :set or not settings.has(rule.key) {
+    if rule.operator.replaces or not settings.has(rule.key) {
       settings[rule.key] = Setting { operator: rule.operator, words: rule.words, sources: [at] }
     } else if rule.operator is :append {
       edit setting = settings[rule.key]
