@@ -68,12 +68,13 @@ A tree of 20,000 boards and 320,000 lines takes about 3 seconds and 430 MB.
   isn't surveyed, may hide a link to anywhere. An include is noticed only if an unreadable `rules.mk`
   spells out the path, as in `include keyboards/acme/rules.mk`, and not if it goes through a variable
   or another file. A path around a loop of aliases isn't a board.
+- A hard link or a mount in `DIR` counts as inside it, and is read, whatever other names it has.
 - Links from outside `DIR`, or in `keymaps`, aren't seen and get no warning. So survey the whole
   tree, and not one maker's folder, before you apply a patch.
 
 ## What's proved, checked and tested
-The proofs start from the folders, links and text that were read from the disk, and stop before
-anything is printed.
+Apart from the two on which files are touched, the proofs start from the folders, links and text that
+were read from the disk, and stop before anything is printed.
 
 **Proved**
 - Every board and every unreadable branch among those folders is found, by whatever aliases it's
@@ -85,6 +86,9 @@ anything is printed.
   added. Each value names just the files and lines that count, and those lines add up to exactly that
   value.
 - The program only reads files. It never writes one.
+- It reads no file's contents outside `DIR`, and lists no folder there. It opens just the folder that
+  the command line names, and reads only through Stet's `io.Folder`, which is trusted to follow no link
+  and never to leave that folder. Elsewhere it only asks what kind of thing a path leads to, and where.
 
 **Checked on every run.** The planner isn't proved. Its edited files are parsed again and checked,
 and it would panic, printing no proposal, if they failed. It's proved that in whatever passes:

@@ -2,6 +2,7 @@ stet 55 sha384:26ddffcae810c9e652173bd82c143449b901fbec22662ef3d37be99e9c436ea6b
 
 // All that this program may access. If its code needs more, stet check says what to add.
 limits src/main.stet
-  // Outside the tree, it only asks where a link or an include leads. It may edit nothing.
+  // Outside the tree, it only asks where a link or an include leads. main's claims hold it to that.
+  // It may edit nothing.
   may read anything
   only src/disk may use files

@@ -156,7 +156,7 @@ fn Scan.reserve_included(edit self, id: FolderId, text: Str) {
 }
 
 // Contents are only ever read through `root`, which follows no link. So a planted link can't make
-// the survey print a file from outside the tree.
+// the survey print a file from outside the tree. main's claims hold all the code to that.
 fn Scan.read_bytes(edit self, id: FolderId, path: Str, stat: io.Stat) -> List<u8> {
   if stat.kind is not :link {
     if stat.kind is :file { @record_owner(id, stat) }

@@ -155,3 +155,24 @@ test "only a file, or a link to one, is a keyboard.json" {
     == ["folder", "to_folder"]
   expect problems() == ["to_nothing/keyboard.json: it leads to nothing"]
 }
+
+// All that's printed comes from the scan. main's claims rule out a read that leaves no trace in it.
+test "what a file outside the tree holds makes no difference, however it's reached" {
+  write("a/readme.md", "")
+  link("kb/door", "../private")
+  for folder in ["private", "kb2"] { Fs.write_file("{folder}/rules.mk", "TOKEN = hunter2\n") }
+
+  // The last of these begins with the tree's own name.
+  outside = each("../../private", "/here/private", "../door", "../../kb2")
+  if each(true, false) {
+    write("a/rules.mk", "include {outside}/rules.mk\n")
+  } else {
+    name = each("rules.mk", "common.mk", "keyboard.json", ".hidden")
+    ending = each("/rules.mk", "/missing.mk", "")
+    link("kb/a/{name}", system.any_path("{outside}{ending}"))
+  }
+
+  folders = scan("kb")
+  for folder in ["private", "kb2"] { Fs.write_file("{folder}/rules.mk", "not a rule\n") }
+  expect scan("kb") == folders
+}

@@ -1,4 +1,5 @@
 import cli
+import file_details
 import io
 import ./disk
 import ./patch { patch }
@@ -14,6 +15,12 @@ type Command =
   | patch(dir: cli.File)  // print the proposal as a patch, to apply in DIR with patch -p1
 
 Command is cli.Cli
+
+fn Command.dir(self) -> cli.File {
+  match self {
+    :show(named, _) | :propose(named) | :patch(named) => named
+  }
+}
 
 const partly_read: u8 = 1
 const cannot_start: u8 = 2
@@ -41,12 +48,30 @@ fn main() -> u8 {
   // A survey changes nothing on the disk.
   claim never uses files except [files.read]
 
-  command = cli.read<Command>("settings-tree") catch e { return cli.report(e) }
-  dir = match command {
-    :show(named, _) | :propose(named) | :patch(named) => named
+  // It reads no file outside the tree. Contents and listings come only through an io.Folder, which
+  // follows no link and can't be left. The other three calls only say where a path leads.
+  claim never uses files except [
+    io.Folder.open_to_read,
+    io.Folder.list,
+    io.Folder.read,
+    io.Folder.stat,
+    io.stat,
+    io.real_path,
+    file_details.link_target,
+  ]
+
+  // The only folder that's opened is the one on the command line.
+  claim before io.Folder.open_to_read(opened) {
+    any cli.read<Command>(_, _, _, _, _) returned command {
+      identical(opened, command.dir().path())
+    }
   }
 
-  folders = disk.scan(dir.path()) catch e { return io.report(cannot_start, "settings-tree: {e}") }
+  command = cli.read<Command>("settings-tree") catch e { return cli.report(e) }
+  folders = disk.scan(command.dir().path()) catch e {
+    return io.report(cannot_start, "settings-tree: {e}")
+  }
+
   tree = Tree.new(folders)
   for problem in tree.problems() {
     io.print_error(show.line("settings-tree: can't read {problem.path}: {problem.reason}").trim())

@@ -299,3 +299,15 @@ test "show prints := for a value that += extends and ?= leaves alone" with scena
     stdout,
   )
 }
+
+test "a file that's included from outside the tree isn't printed" with scenarios {
+  scenarios.run(main, autostart: false, () => {
+    write_file("kb/m/a/rules.mk", "include ../../../private/rules.mk\n")
+    write_file("private/rules.mk", "TOKEN = hunter2\n")
+    expect run_command("show kb") == CommandResult {
+      exit_code: 1,
+      stdout: "m/a\n  unknown: a settings file can't be read\n",
+      stderr: "settings-tree: can't read m/a/rules.mk: line 1 isn't a plain assignment\n",
+    }
+  })
+}
