@@ -11,9 +11,9 @@ pub table Operator | symbol: Str | replaces: Bool {
   set_if_unset     | "?="        | false
 }
 
-// One assignment. `words` is the value split at each single space, so joining them gives the value
-// back exactly, and appending to a list is the same as appending its words. As in make, the value
-// includes any space after it, so it may end in empty words.
+// One assignment. `words` is the value split at the space just before each word, so joining them
+// gives the value back exactly, and appending to a list is the same as appending its words. Any
+// other space, such as that after the value, stays on the word before it.
 pub data Rule { key: Text, operator: Operator, words: List<Text> }
 
 // Where a rule is written. It covers several lines if they're joined by backslashes.
@@ -166,7 +166,9 @@ fn parse_rule(code: Str) -> Rule {
 
   var words = List<Text>()
   if not value.is_empty() {
-    for word in value.split(' ') { words.push(word) }
+    for word in value.split(' ') {
+      if word.is_empty() { words[words.size - 1].push(' ') } else { words.push(word) }
+    }
   }
 
   Rule { key: code[..key_end], operator, words }

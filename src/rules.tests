@@ -27,6 +27,14 @@ test "a backslash after a value leaves one space" {
   expect value_of("A = x  \\\n  y  \n") == "x y  "
 }
 
+test "a value has the same words whether it's written on one line or appended" {
+  first = each("x", "x ", "x   ", "x\t", "x \t", "x  y ")
+  second = each("z", "z  ", "z  w")
+  rules = RulesFile.parse("A = {first}\nA += {second}\nA = {first} {second}\n").rules
+  expect rules[0].words + rules[1].words == rules[2].words
+  expect rules[2].words.join(" ") == "{first} {second}" and not rules[2].words.has("")
+}
+
 test "comments, blank lines and CR LF aren't part of any value" {
   file = RulesFile.parse("# top\r\n\r\nA = 1  # why $ #\r\nB = 2\r\n")
   expect file.rules.map(rule => rule.words.join(" ")) == ["1  ", "2"]
