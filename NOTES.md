@@ -1,17 +1,20 @@
 # Notes
 
 ## Open questions
-None.
+- Is a plain assignment to `MAKEFILE_LIST` a use of it? It's taken to be one, so its file is
+  unreadable, though it has no condition or reference. make adds to that key with each file that it
+  reads, so following the line would break rules 1 and 4.
 
 ## Rules that must always hold
 1. After the whole proposal is applied, make gives every board the values that it had, byte for
    byte, with its lists in the same order, and each of the same kind: `=`, `:=`, `+=` or `?=`. That
-   includes the boards that are reached through aliases.
+   includes the boards that are reached through aliases, and holds whatever plain values a build
+   gives to any keys, on make's command line or beforehand.
 2. Nothing is lifted above a branch that couldn't be read. No file above it changes at all, and
    nor does any that's below an unreadable file or that one is seen to include.
 3. A proposal never makes the tree longer.
-4. The settings that I'm shown are the ones that the files give, and each value names the line that
-   it came from.
+4. The settings that I'm shown are the ones that make gives the board with the same `--set` values,
+   and each value names the line that it came from. No line in a branch that wasn't taken is named.
 5. A survey changes nothing on my disk. It prints a patch, and never applies it.
 6. A survey never reads or prints the contents of a file outside the folder that I gave it. Out
    there, it only asks where a link or an include leads.
@@ -32,9 +35,15 @@ Reading
 - A settings file is a `rules.mk`, as QMK keeps them, with `=`, `:=`, `+=` and `?=` lines. Other
   kinds, such as `config.h` and `info.json`, aren't surveyed.
 - Hidden folders and folders named `keymaps` aren't surveyed.
-- A file counts as unreadable if it isn't UTF-8, or has anything but comments and plain assignments,
-  such as a condition, an include, a `$` in a value or a NUL byte. Boards below it are shown as
-  unknown. A byte order mark is allowed at the start, and a no-break space doesn't count as space.
+- A value or a condition may have `$(KEY)`, `${KEY}` and `$(strip …)`. The conditions are
+  `ifeq (a,b)`, `ifneq (a,b)`, `ifdef KEY` and `ifndef KEY`, with `else` (alone, or before another
+  condition) and `endif`. They may be nested and indented, and all mean what they do to GNU make 4.3,
+  where a `#` inside `$(strip …)` begins no comment.
+- A file counts as unreadable if it isn't UTF-8, or has anything else, even in a branch that isn't
+  taken. That includes an include, a NUL byte, any other `$` (even `$$` or `${strip …}`), a condition
+  in quotes or with text after it, conditions that don't balance within the file, and any use of
+  `MAKEFILE_LIST`. Boards below it are shown as unknown. A byte order mark is allowed at the start,
+  and a no-break space doesn't count as space.
 - A link counts as an unreadable branch if it leads to nothing, to a folder that isn't surveyed, or
   back to a folder that's already on the path. So does a `rules.mk` link that leaves the tree.
 - A folder that can't be listed counts as holding no board, so one with a `rules.mk` above it may be
@@ -49,7 +58,29 @@ Reading
   the other. `show`, `propose` and `patch` all print `:=` for it. A later `+=` extends it, and a later
   `?=` does nothing to it.
 
+Showing
+- Only lines in the branches taken count. A key that nothing has set is empty, since the environment
+  and make's built-in values play no part.
+- A value is printed as make stores it. References stay as written, except that `:=`, and `+=` on a
+  value that began with `:=`, expand them at once. The indented lines under a list are as written.
+- A line inside a condition is named with the condition or `else` that begins its innermost branch,
+  as in `(m/b/rules.mk:4, under line 3)`.
+- No file can change a key that `--set KEY=VALUE` gives, and the last `--set` for a key wins. As in
+  make, space before the value is dropped. Every board whose settings are known lists it. A bad key,
+  no `=`, a `$` in the value, or giving it to `propose` or `patch` is a wrong command line.
+- If a board that's shown needs an expansion that loops or passes 1,000,000 bytes, its settings are
+  replaced by a line that names the condition or assignment, and `show` exits with 1. As in make, a
+  `:=` is expanded even if `--set` overrides it. `propose` and `patch` expand nothing.
+- That limit is on each text that has a `$`, once it's expanded, and on what a `$(strip …)` is given.
+  It isn't on a value with no `$`, or on the list that several `+=` lines add up to.
+
 Proposing
+- A file holds each key that it refers to, tests with `ifdef` or `ifndef`, assigns inside any
+  condition, or gives a value with a `$`. No line for a held key is added or removed in any folder on
+  the path of a board that reads that file, by any alias.
+- Conditions are never edited, and a new line never goes inside one.
+- `propose` ends with a line for each file that holds keys, sorted by its folder's path as the edits
+  are, with the keys sorted. Holding a key doesn't change the exit code.
 - An unreadable branch may hide a link or an include that leads back into the tree. The rest of the
   tree still gets its proposal, with a warning and exit code 1, so a board in that branch can lose
   settings.
