@@ -1,4 +1,5 @@
 // The syntax of a settings file: the plain assignments of a makefile, and nothing else.
+import ./characters { blanks, key_characters, spaces }
 
 pub const file_name = "rules.mk"
 
@@ -68,13 +69,6 @@ pub table Fault      | message: Str {
 }
 
 pub data SyntaxError { line: Int, fault: Fault }
-
-const key_characters = ascii_set_where(c => c is 'A'..='Z' | 'a'..='z' | '0'..='9' | '_')
-
-// make drops blanks around a key or a joining backslash, and any of the spaces before a value. To
-// it, a no-break space is a letter like any other.
-const blanks = ascii_set(" \t")
-const spaces = ascii_set(" \t\r\u{b}\u{c}")
 
 pub fn RulesFile.empty() -> RulesFile { RulesFile { text: "", rules: [], places: [] } }
 
