@@ -9,7 +9,7 @@ pub type RuleId = Size
 // The rules that a value is made of, in order. All but the first are appends.
 pub type Recipe = List<RuleId>
 
-// A line as it's written today. `index` is its position among all of its file's rules.
+// A line as it's written today. `index` is its position among all of its file's statements.
 pub data Written { rule: RuleId, index: Size }
 
 pub data Draft {
@@ -22,7 +22,8 @@ pub data Draft {
 pub fn drafts_of(files: [RulesFile]) -> List<Draft> {
   var drafts = Map<Text, Draft>(), ids = Map<Rule, RuleId>()
   for folder, file in files {
-    for index, rule in file.rules {
+    for index, statement in file.statements {
+      :assignment(rule) = statement else continue
       edit draft = drafts.get_or_insert(rule.key, Draft {})
       if not ids.has(rule) {
         ids[rule] = draft.rules.size

@@ -74,5 +74,12 @@ fn pinned_folders(tree: Tree) -> List<Bool> {
     for folder in board.chain { is_pinned[folder] = true }
   }
 
+  // The planner can't yet tell which keys a condition touches.
+  for board in tree.boards {
+    if board.chain.any(id => tree.folders[id].file.statements.any(said => said is :directive(_))) {
+      for folder in board.chain { is_pinned[folder] = true }
+    }
+  }
+
   is_pinned
 }

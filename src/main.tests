@@ -60,7 +60,7 @@ test "a board below a file that can't be read isn't guessed at" with scenarios {
     expect run_command("show kb") == CommandResult {
       exit_code: 1,
       stdout: "acme/pad\n{unknown}\nacme/pad/v2\n{unknown}\n{pad2}",
-      stderr: "settings-tree: can't read acme/pad/rules.mk: line 1 isn't a plain assignment\n",
+      stderr: "settings-tree: can't read acme/pad/rules.mk: line 1 has a condition that doesn't balance\n",
     }
   })
 }
@@ -310,4 +310,17 @@ test "a file that's included from outside the tree isn't printed" with scenarios
       stderr: "settings-tree: can't read m/a/rules.mk: line 1 isn't a plain assignment\n",
     }
   })
+}
+
+test "show names a line in a condition with the line that begins its branch" with scenarios {
+  stdout = """
+    m/b
+      LED = yes  (m/rules.mk:1)
+      SRC += led.c plain.c
+          SRC += led.c  (m/b/rules.mk:2, under line 1)
+          SRC += plain.c  (m/b/rules.mk:6, under line 5)
+
+    """
+  text = "ifdef LED\n  SRC += led.c\n  ifdef RGB\n    SRC += rgb.c\n  else\n    SRC += plain.c\n  endif\nendif\n"
+  expect_output("show", [("m", "LED = yes\n"), ("m/b", text)], stdout)
 }

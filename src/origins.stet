@@ -1,37 +1,14 @@
 // A board's final settings, each with the files and lines that it came from.
-import ./disk { FolderId }
-import ./rules { Rule, RulesFile }
+import ./follow { Followed, Origin }
+import ./rules { Rule }
 import ./settings { Setting, final_value, sources_of, words_at }
-import ./tree { read_along, rules_along }
-
-// A rule, and the line of a folder's file on which it begins.
-pub data Origin { folder: FolderId, line: Int, rule: Rule }
 
 // `whole` is the final value, written as a single rule.
 pub data Traced { whole: Rule, origins: List<Origin> }
 
-// The origin of each rule that a build reads, in the order that it reads them.
-pub spec fn origins_along(files: [RulesFile], chain: [FolderId]) -> [Origin] {
-  claim result.map(origin => origin.rule) == read_along(files, chain)
-  claim every origin in result {
-    chain.has(origin.folder)
-      and origin.folder < files.size
-      and files[origin.folder].has_rule(origin.rule, origin.line)
-  }
-
-  folder = chain.last() else return []
-  above = origins_along(files, chain[..chain.size - 1])
-  if folder >= files.size { return above }
-
-  file = files[folder]
-  above + range_list(0, file.rules.size)
-    .map(at => Origin { folder, line: file.places[at].first_line, rule: file.rules[at] })
-}
-
 // Returns the settings in the order of their keys.
-pub fn trace_settings(files: [RulesFile], chain: [FolderId]) -> List<Traced> {
-  spec rules = read_along(files, chain)
-  spec all = origins_along(files, chain)
+pub fn trace_settings(followed: Followed) -> List<Traced> {
+  spec rules = followed.origins.map(origin => origin.rule)
 
   // The board's settings are all there, and no others.
   claim every key: Text {
@@ -46,15 +23,13 @@ pub fn trace_settings(files: [RulesFile], chain: [FolderId]) -> List<Traced> {
 
   // Each names the lines that count, and not others that happen to say the same.
   claim every setting in result {
-    setting.origins == sources_of(rules, setting.whole.key).map(at => all[at])
+    setting.origins == sources_of(rules, setting.whole.key).map(at => followed.origins[at])
   }
 
-  // Whoever opens a named file at the named line finds that rule, and those rules spell the value.
+  // Only lines that were followed are named, and their rules spell the value.
   claim every setting in result {
     every origin in setting.origins {
-      chain.has(origin.folder)
-        and origin.rule.key == setting.whole.key
-        and files[origin.folder].has_rule(origin.rule, origin.line)
+      followed.origins.has(origin) and origin.rule.key == setting.whole.key
     }
   }
 
@@ -62,9 +37,8 @@ pub fn trace_settings(files: [RulesFile], chain: [FolderId]) -> List<Traced> {
     setting.origins.flat_map(origin => origin.rule.words) == setting.whole.words
   }
 
-  lines = list_origins(files, chain)
-  final = settings.resolve(rules_along(files, chain))
-  final.keys().sorted().map(key => trace_one(key, final[key], lines))
+  final = followed.settings
+  final.keys().sorted().map(key => trace_one(key, final[key], followed.origins))
 }
 
 fn trace_one(key: Text, setting: Setting, lines: [Origin]) -> Traced {
@@ -81,29 +55,6 @@ fn trace_one(key: Text, setting: Setting, lines: [Origin]) -> Traced {
     whole: Rule { key, operator: setting.operator, words: setting.words },
     origins: setting.sources.map(at => lines[at]),
   }
-}
-
-fn list_origins(files: [RulesFile], chain: [FolderId]) -> List<Origin> {
-  claim result == origins_along(files, chain)
-
-  var lines = List<Origin>()
-  for depth, folder in chain {
-    invariant lines == origins_along(files, chain[..depth])
-
-    file = files[folder]
-    for at, rule in file.rules {
-      invariant lines
-        == origins_along(files, chain[..depth]) + range_list(0, at).map(done => Origin {
-          folder,
-          line: file.places[done].first_line,
-          rule: file.rules[done],
-        })
-
-      lines.push(Origin { folder, line: file.places[at].first_line, rule })
-    }
-  }
-
-  lines
 }
 
 proof fn same_words(rules: [Rule], origins: [Origin], positions: [Int]) {

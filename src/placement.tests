@@ -1,11 +1,13 @@
-import ./rules { RulesFile }
+import ./rules { RulesFile, assignments }
 
 const set_a: RuleId = 0
 const set_b: RuleId = 1
 const add_x: RuleId = 2
 const add_y: RuleId = 3
 
-fn four_rules() -> List<Rule> { RulesFile.parse("K = a\nK = b\nK += x\nK += y").rules }
+fn four_rules() -> List<Rule> {
+  assignments(RulesFile.parse("K = a\nK = b\nK += x\nK += y").statements)
+}
 
 // A root with a child for each need.
 fn family(needs: [Recipe]) -> List<Node> {

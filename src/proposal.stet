@@ -3,9 +3,9 @@
 import ./disk { Folder, FolderId }
 import ./edits { Edit }
 import ./replay { explains, is_explained }
-import ./rules { RulesFile }
+import ./rules { RulesFile, assignments, rules_in }
 import ./settings { Setting, final_value, value_in }
-import ./tree { Chain, Tree, ends_unread, is_board, is_readable, read_along, rules_along }
+import ./tree { Chain, Tree, ends_unread, is_board, is_readable, read_along, statements_along }
 
 // `before` and `after` have each folder's settings file, by FolderId. The edits are in the order of
 // their keys.
@@ -43,7 +43,8 @@ pub type Proposal {
 
 pub spec fn has_same_settings(before: [RulesFile], after: [RulesFile], chain: [FolderId]) -> Bool {
   every key: Text {
-    final_value(read_along(after, chain), key) == final_value(read_along(before, chain), key)
+    final_value(rules_in(read_along(after, chain)), key)
+      == final_value(rules_in(read_along(before, chain)), key)
   }
 }
 
@@ -160,8 +161,8 @@ fn keeps_files(before: [RulesFile], after: [RulesFile], chain: [FolderId]) -> Bo
 fn keeps_settings(before: [RulesFile], after: [RulesFile], chain: [FolderId]) -> Bool {
   claim if result { has_same_settings(before, after, chain) }
 
-  had = settings.resolve(rules_along(before, chain))
-  has = settings.resolve(rules_along(after, chain))
+  had = settings.resolve(assignments(statements_along(before, chain)))
+  has = settings.resolve(assignments(statements_along(after, chain)))
   includes(had, has) and includes(has, had)
 }
 

@@ -5,12 +5,15 @@ fn propose(tree: Tree, texts: [(Str, Str)]) -> Proposal {
   var after = tree.files(), edits = List<Edit>()
   for (path, text) in texts {
     folder = tree.folders.find_where(other => other.path == path) else panic("no such folder")
-    for at, rule in after[folder].rules {
+    for at, statement in after[folder].statements {
+      :assignment(rule) = statement else continue
       edits.push(Edit { folder, rule, action: :remove(after[folder].places[at]) })
     }
 
     after[folder] = RulesFile.parse(text)
-    for rule in after[folder].rules { edits.push(Edit { folder, rule, action: :insert(1) }) }
+    for rule in assignments(after[folder].statements) {
+      edits.push(Edit { folder, rule, action: :insert(1) })
+    }
   }
 
   Proposal.check(tree, after, edits)
@@ -67,14 +70,15 @@ test "even one more comment is refused" {
 test "edits are refused unless they're just the change that's made" {
   tree = tree_of([("", "A = 1\nS += x\nA = 1\n")])
   file = tree.folders[0].file
+  written = assignments(file.statements)
   after: List<RulesFile> = [RulesFile.parse("A = 1\nS += x\n")]
-  removal = Edit { folder: 0, rule: file.rules[2], action: :remove(file.places[2]) }
+  removal = Edit { folder: 0, rule: written[2], action: :remove(file.places[2]) }
   expect Proposal.check(tree, after, [removal]) succeeds
 
   wrong: List<List<Edit>> = [
     [],
     [Edit { ..removal, action: :remove(file.places[0]) }],  // the same rule, on another line
-    [Edit { ..removal, rule: file.rules[1] }],
+    [Edit { ..removal, rule: written[1] }],
     [Edit { ..removal, folder: 1 }],
     [removal, Edit { ..removal, action: :insert(1) }],
     [removal, Edit { ..removal, action: :insert(9) }],

@@ -1,9 +1,10 @@
 // Checks that a list of edits, as `propose` prints them, is just what turns some files into others.
-// It works on the rules, and shares nothing with the code that rewrites the text.
+// It works on the statements, and shares nothing with the code that rewrites the text.
 import ./edits { Edit }
-import ./rules { Rule, RulesFile }
+import ./rules { RulesFile, Statement }
 
-// Each edit applies, each file has the rules that its edits leave, and no other file changes.
+// Each edit applies, each file has the statements that its edits leave, and no other file changes.
+// An edit is of a rule, so no condition is edited.
 pub spec fn is_explained(before: [RulesFile], after: [RulesFile], edits: [Edit]) -> Bool {
   after.size == before.size
     and (every change in edits {
@@ -17,23 +18,30 @@ pub spec fn is_explained(before: [RulesFile], after: [RulesFile], edits: [Edit])
 // A removal names a line on which that very rule is written.
 pub spec fn applies(file: RulesFile, change: Edit) -> Bool {
   1 <= change.line() <= file.line_count() + 1
-    and (change.action is :insert(_) or file.has_rule(change.rule, change.line()))
+    and (change.action is :insert(_) or file.has_statement(:assignment(change.rule), change.line()))
 }
 
 pub spec fn is_result(before: RulesFile, after: RulesFile, edits: [Edit]) -> Bool {
   if edits.size == 0 { return after == before }
-  after.rules == edited_rules(before, edits, before.line_count() + 1)
+  after.statements == edited_statements(before, edits, before.line_count() + 1)
 }
 
-// The rules up to a line: at each, those that are inserted, and then its own unless that's removed.
-pub spec fn edited_rules(file: RulesFile, edits: [Edit], line: Int) -> [Rule] {
+// The statements up to a line: at each, those that are inserted, and then its own unless that's
+// removed.
+pub spec fn edited_statements(file: RulesFile, edits: [Edit], line: Int) -> [Statement] {
   if line < 1 { return [] }
 
   here = edits.filter(change => change.line() == line)
-  inserted = here.filter(change => change.action is :insert(_)).map(change => change.rule)
-  earlier = edited_rules(file, edits, line - 1) + inserted
+  inserted = here
+    .filter(change => change.action is :insert(_))
+    .map(change => Statement.assignment(change.rule))
+  earlier = edited_statements(file, edits, line - 1) + inserted
   at = file.places.find_where(place => place.first_line == line) else return earlier
-  if here.any(change => change.action is :remove(_)) { earlier } else { earlier + [file.rules[at]] }
+  if here.any(change => change.action is :remove(_)) {
+    earlier
+  } else {
+    earlier + [file.statements[at]]
+  }
 }
 
 pub fn explains(before: [RulesFile], after: [RulesFile], edits: [Edit]) -> Bool {
@@ -80,28 +88,34 @@ fn explains_file(before: RulesFile, after: RulesFile, edits: [Edit]) -> Bool {
 
   end = before.line_count() + 1
   edits.all(change => 1 <= change.line() <= end and is_written_if_removed(before, change))
-    and after.rules == replay(before, edits)
+    and after.statements == replay(before, edits)
 }
 
 fn is_written_if_removed(file: RulesFile, change: Edit) -> Bool {
   if change.action is :insert(_) { return true }
-  file.position_of(change.line()) is some(at) and file.rules[at] == change.rule
+  file.position_of(change.line()) is some(at)
+    and file.statements[at] is :assignment(rule)
+    and rule == change.rule
 }
 
-fn replay(file: RulesFile, edits: [Edit]) -> List<Rule> {
-  claim result == edited_rules(file, edits, file.line_count() + 1)
+fn replay(file: RulesFile, edits: [Edit]) -> List<Statement> {
+  claim result == edited_statements(file, edits, file.line_count() + 1)
 
   by_line = edits.group_by(change => change.line())
-  var rules = List<Rule>()
+  var statements = List<Statement>()
   for line in 1..file.line_count() + 2 {
-    invariant rules == edited_rules(file, edits, line - 1)
+    invariant statements == edited_statements(file, edits, line - 1)
 
     here = by_line.get(line) else []
     prove here == edits.filter(change => change.line() == line)
-    rules.append(here.filter(change => change.action is :insert(_)).map(change => change.rule))
+    statements.append(
+      here
+        .filter(change => change.action is :insert(_))
+        .map(change => Statement.assignment(change.rule))
+    )
     at = file.position_of(line) else continue
-    if not here.any(change => change.action is :remove(_)) { rules.push(file.rules[at]) }
+    if not here.any(change => change.action is :remove(_)) { statements.push(file.statements[at]) }
   }
 
-  rules
+  statements
 }

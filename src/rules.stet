@@ -1,5 +1,6 @@
-// The syntax of a settings file: the plain assignments of a makefile, and nothing else.
+// The syntax of a settings file: the assignments and conditions of a makefile, and nothing else.
 import ./characters { blanks, key_characters, spaces }
+import ./conditions { Directive, read_directive }
 
 pub const file_name = "rules.mk"
 
@@ -17,20 +18,42 @@ pub table Operator | symbol: Str | replaces: Bool {
 // other space, such as that after the value, stays on the word before it.
 pub data Rule { key: Text, operator: Operator, words: List<Text> }
 
-// Where a rule is written. It covers several lines if they're joined by backslashes.
+pub type Statement = assignment(Rule) | directive(Directive)
+
+// The assignments, whatever conditions they're in.
+pub spec fn rules_in(statements: [Statement]) -> [Rule] {
+  last = statements.last() else return []
+  earlier = rules_in(statements[..statements.size - 1])
+  if last is :assignment(rule) { earlier + [rule] } else { earlier }
+}
+
+pub fn assignments(take statements: List<Statement>) -> List<Rule> {
+  claim result == rules_in(old statements)
+
+  var rules = List<Rule>()
+  for at, statement in take statements {
+    invariant rules == rules_in((old statements)[..at])
+
+    if take statement is :assignment(rule) { rules.push(rule) }
+  }
+
+  rules
+}
+
+// Where a statement is written. It covers several lines if they're joined by backslashes.
 pub data Place { first_line: Int, last_line: Int, comment: Text }
 
-// The fields are read-only so that the rules can only come from parsing the text.
+// The fields are read-only so that the statements can only come from parsing the text.
 pub type RulesFile {
   pub readonly text: Text,
-  pub readonly rules: List<Rule>,
+  pub readonly statements: List<Statement>,
   pub readonly places: List<Place>,
-} where rules.size == places.size
-  // Each rule is what the lines at its place say, and they're in the order of the text.
+} where statements.size == places.size
+  // Each statement is what the lines at its place say, and they're in the order of the text.
   claim every at, place in @places {
     is_statement(@text.lines(), place.first_line, place.last_line)
       and read_statement(@text.lines()[place.first_line - 1..place.last_line]) returns some(said)
-      and said.rule == @rules[at]
+      and said.statement == @statements[at]
   }
 
   claim every later, place in @places {
@@ -48,9 +71,9 @@ pub type RulesFile {
     }
   }
 
-// Whether this rule is written in the file, beginning on this line.
-pub spec fn RulesFile.has_rule(self, rule: Rule, line: Int) -> Bool {
-  any at, place in @places { place.first_line == line and @rules[at] == rule }
+// Whether this statement is written in the file, beginning on this line.
+pub spec fn RulesFile.has_statement(self, statement: Statement, line: Int) -> Bool {
+  any at, place in @places { place.first_line == line and @statements[at] == statement }
 }
 
 // Whether these lines, counted from 1, are all that backslashes join into one.
@@ -65,22 +88,23 @@ pub table Fault      | message: Str {
   not_assignment     | "isn't a plain assignment"
   refers_to_variable | "has a $, so its value depends on the build"
   stray_backslash    | "has a backslash that doesn't join two lines"
+  unbalanced         | "has a condition that doesn't balance"
   nul_byte           | "has a NUL byte"
 }
 
 pub data SyntaxError { line: Int, fault: Fault }
 
-pub fn RulesFile.empty() -> RulesFile { RulesFile { text: "", rules: [], places: [] } }
+pub fn RulesFile.empty() -> RulesFile { RulesFile { text: "", statements: [], places: [] } }
 
-// Fails at the first line that isn't understood. Skipping it wouldn't be safe, since a condition or
-// an include may read or change any setting.
+// Fails at the first line that isn't understood. Skipping it wouldn't be safe, since an include
+// may read or change any setting.
 pub fn RulesFile.parse(text: Str) -> RulesFile {
   claim if succeeds { result.text == text }
 
-  var rules = List<Rule>(), places = List<Place>(), first_line = 1
+  var statements = List<Statement>(), places = List<Place>(), first_line = 1
   lines = text.lines()
   for index, line in lines {
-    invariant 1 <= first_line <= index + 1 and rules.size == places.size
+    invariant 1 <= first_line <= index + 1 and statements.size == places.size
     invariant first_line == 1 or not lines[first_line - 2].ends_with("\\")
     invariant every joined in lines[first_line - 1..index] { joined.ends_with("\\") }
     invariant index < lines.size or first_line == index + 1
@@ -88,7 +112,7 @@ pub fn RulesFile.parse(text: Str) -> RulesFile {
       is_statement(lines, place.first_line, place.last_line)
         and place.last_line < first_line
         and read_statement(lines[place.first_line - 1..place.last_line]) returns some(said)
-        and said.rule == rules[at]
+        and said.statement == statements[at]
     }
 
     last_line = index + 1
@@ -104,32 +128,67 @@ pub fn RulesFile.parse(text: Str) -> RulesFile {
       continue
     }
 
-    statement = read_statement(lines[first_line - 1..last_line]) catch fault {
+    found = read_statement(lines[first_line - 1..last_line]) catch fault {
       fail SyntaxError { line: first_line, fault }
     }
 
-    if statement is some(assignment) {
-      rules.push(assignment.rule)
-      places.push(Place { first_line, last_line, comment: assignment.comment })
+    if found is some(written) {
+      statements.push(written.statement)
+      places.push(Place { first_line, last_line, comment: written.comment })
     }
 
     first_line = last_line + 1
   }
 
-  RulesFile { text, rules, places }
+  if first_unbalanced(statements) is some(at) {
+    fail SyntaxError { line: places[at].first_line, fault: :unbalanced }
+  }
+
+  RulesFile { text, statements, places }
 }
 
-data Assignment { rule: Rule, comment: Text }
+// Finds an `else` or an `endif` that has no condition to go with, or a condition that never ends.
+fn first_unbalanced(statements: [Statement]) -> Size? {
+  var open = List<OpenCondition>()
+  for at, statement in statements {
+    :directive(directive) = statement else continue
+    if directive is :begin(_) {
+      open.push(OpenCondition { begins_at: at })
+      continue
+    }
+
+    innermost = open.pop() else return at
+    if directive is :otherwise(condition) {
+      if innermost.is_in_last_branch { return at }
+      open.push(OpenCondition { ..innermost, is_in_last_branch: condition is none })
+    }
+  }
+
+  open.first()?.begins_at
+}
+
+data OpenCondition { begins_at: Size, is_in_last_branch: Bool = false }
+
+data Commented { statement: Statement, comment: Text }
 
 // Reads lines that backslashes join into one. Returns none if that's blank or only a comment.
-fn read_statement(lines: [Str]) -> Assignment? {
+fn read_statement(lines: [Str]) -> Commented? {
   var joined = ""
   for line in lines { join_line(edit joined, line) }
 
   (before_comment, comment) = joined.cut('#')
   code = before_comment.trim_start_chars(spaces)
   if code.is_empty() { return none }
-  Assignment { rule: parse_rule(code), comment: (comment else "").trim() }
+  Commented { statement: parse_statement(code), comment: (comment else "").trim() }
+}
+
+// As in make, an assignment is tried first, so a key may be called `ifdef`.
+fn parse_statement(code: Str) -> Statement {
+  rule = parse_rule(code) catch :not_assignment {
+    return :directive(read_directive(code) else fail Fault.not_assignment)
+  }
+
+  :assignment(rule)
 }
 
 // As in make, a backslash and all the blank space around it become one space.
@@ -213,7 +272,7 @@ proof fn one_line_per_break(text: [u8]) {
   if end < text.size { one_line_per_break(text[end + 1..]) }
 }
 
-// The position of the rule that begins on this line.
+// The position of the statement that begins on this line.
 pub fn RulesFile.position_of(self, line: Int) -> Size? {
   claim result == @places.find_where(place => place.first_line == line)
 

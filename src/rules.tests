@@ -1,4 +1,8 @@
-fn rules_of(text: Str) -> List<Text> { RulesFile.parse(text).rules.map(rule => rule.line("")) }
+import ./conditions { Condition }
+
+fn RulesFile.rules(self) -> List<Rule> { assignments(@statements) }
+
+fn rules_of(text: Str) -> List<Text> { RulesFile.parse(text).rules().map(rule => rule.line("")) }
 
 test "each operator is read, however it's spaced" {
   expect rules_of("A=1\n B := 2 \n\tC\t+=\t3 4\nD ?=\nE = -DX=1")
@@ -9,7 +13,7 @@ test "the space inside a value is kept" {
   expect rules_of("NAME = \"a  b\"\n") == ["NAME = \"a  b\""]
 }
 
-fn value_of(text: Str) -> Text { RulesFile.parse(text).rules[0].words.join(" ") }
+fn value_of(text: Str) -> Text { RulesFile.parse(text).rules()[0].words.join(" ") }
 
 test "the space after a value is kept, up to the comment or the line break" {
   space = each(" ", "   ", "\t", " \u{b}", "\u{c} ", "\r ")
@@ -30,14 +34,14 @@ test "a backslash after a value leaves one space" {
 test "a value has the same words whether it's written on one line or appended" {
   first = each("x", "x ", "x   ", "x\t", "x \t", "x  y ")
   second = each("z", "z  ", "z  w")
-  rules = RulesFile.parse("A = {first}\nA += {second}\nA = {first} {second}\n").rules
+  rules = RulesFile.parse("A = {first}\nA += {second}\nA = {first} {second}\n").rules()
   expect rules[0].words + rules[1].words == rules[2].words
   expect rules[2].words.join(" ") == "{first} {second}" and not rules[2].words.has("")
 }
 
 test "comments, blank lines and CR LF aren't part of any value" {
   file = RulesFile.parse("# top\r\n\r\nA = 1  # why $ #\r\nB = 2\r\n")
-  expect file.rules.map(rule => rule.words.join(" ")) == ["1  ", "2"]
+  expect file.rules().map(rule => rule.words.join(" ")) == ["1  ", "2"]
   expect file.places == [
     Place { first_line: 3, last_line: 3, comment: "why $ #" },
     Place { first_line: 4, last_line: 4, comment: "" },
@@ -46,13 +50,12 @@ test "comments, blank lines and CR LF aren't part of any value" {
 
 test "a backslash joins lines, even in a comment" {
   file = RulesFile.parse("SRC += a.c \\\n\\\n    b.c\n# off \\\nA = 1\n")
-  expect file.rules.map(rule => rule.text()) == ["SRC += a.c b.c"]
+  expect file.rules().map(rule => rule.text()) == ["SRC += a.c b.c"]
   expect file.places == [Place { first_line: 1, last_line: 3, comment: "" }]
 }
 
 test "what isn't a plain assignment is refused" {
-  line =
-    each("ifeq (a,b)", "include x.mk", "export A = 1", "A != date", "all: A=1", "= 1", "A + = 1")
+  line = each("ifeq a b", "include x.mk", "export A = 1", "A != date", "all: A=1", "= 1", "A + = 1")
   expect RulesFile.parse("A = 1\n{line}\n") fails SyntaxError { line: 2, fault: :not_assignment }
 }
 
@@ -101,8 +104,8 @@ test "any rule that's read can be written on a line, and reads back the same" (
   file = RulesFile.parse("A =" + pieces.map(piece => piece.text).join("")) catch _ { return }
   comment = each("", "why", "\\")
   ending = each("\n", "\r\n")
-  written = file.rules.map(rule => "{rule.line(comment)}{ending}").join("")
-  expect RulesFile.parse(written).rules == file.rules
+  written = file.rules().map(rule => "{rule.line(comment)}{ending}").join("")
+  expect RulesFile.parse(written).rules() == file.rules()
 }
 
 test "control characters count as space just where they do for make" {
@@ -110,4 +113,34 @@ test "control characters count as space just where they do for make" {
   expect rules_of("A = x \\\n\u{c}y\n") == ["A = x \u{c}y"]
   expect rules_of("A = x\r \\\n y\n") == ["A = x\r y"]
   expect rules_of("A = x \\\n\u{c}\\\n y\n") == ["A = x \u{c} y"]
+}
+
+test "conditions may be nested, indented, continued and commented" {
+  file = RulesFile.parse("ifdef A # why\n\tifeq (a, \\\n b)\n  endif\nelse#\n  B = 1\nendif")
+  expect file.places.map(place => place.first_line) == [1, 2, 4, 5, 6, 7]
+  expect file.statements[1]
+    == :directive(:begin(Condition { test: :equal("a", "b"), is_negated: false }))
+}
+
+test "a key may have the name of a directive" {
+  expect rules_of("ifdef = 1\nelse := 2\nendif += 3\n") == ["ifdef = 1", "else := 2", "endif += 3"]
+}
+
+test "conditions that don't balance are refused" {
+  (text, line) = each(
+    ("A = 1\nifdef A\nifdef B\nendif\n", 2),
+    ("ifdef A\nelse ifdef B\n", 1),
+    ("else\n", 1),
+    ("ifdef A\nendif\nendif\n", 3),
+    ("ifdef A\nelse\nelse\nendif\n", 3),
+    ("ifdef A\nelse\nifdef B\nendif\nelse ifdef B\nendif\n", 5),
+  )
+  expect RulesFile.parse(text) fails SyntaxError { line, fault: :unbalanced }
+}
+
+test "a line is refused even in a branch that's never taken" {
+  expect RulesFile.parse("ifeq (a,b)\ninclude x\nendif\n") fails SyntaxError {
+    line: 2,
+    fault: :not_assignment,
+  }
 }

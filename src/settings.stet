@@ -42,26 +42,34 @@ pub spec fn sources_of(rules: [Rule], key: Text) -> [Int] {
   }
 }
 
+pub spec fn is_resolved(settings: Map<Text, Setting>, rules: [Rule]) -> Bool {
+  (every key: Text { value_in(settings, key) == final_value(rules, key) })
+    and every key, setting in settings { setting.sources == sources_of(rules, key) }
+}
+
 // Works out every setting in one pass.
 pub fn resolve(rules: [Rule]) -> Map<Text, Setting> {
-  claim every key: Text { value_in(result, key) == final_value(rules, key) }
-  claim every key, setting in result { setting.sources == sources_of(rules, key) }
+  claim is_resolved(result, rules)
 
   var settings = Map<Text, Setting>()
   for at, rule in rules {
-    invariant every key: Text { value_in(settings, key) == final_value(rules[..at], key) }
-    invariant every key, setting in settings { setting.sources == sources_of(rules[..at], key) }
+    invariant is_resolved(settings, rules[..at])
 
-    if rule.operator.replaces or not settings.has(rule.key) {
-      settings[rule.key] = Setting { operator: rule.operator, words: rule.words, sources: [at] }
-    } else if rule.operator is :append {
-      edit setting = settings[rule.key]
-      setting.words.extend(rule.words)
-      setting.sources.push(at)
-    }
+    apply(edit settings, rule, at)
   }
 
   settings
+}
+
+// `at` is the number of rules that were applied before this one.
+pub fn apply(edit settings: Map<Text, Setting>, rule: Rule, at: Size) {
+  if rule.operator.replaces or not settings.has(rule.key) {
+    settings[rule.key] = Setting { operator: rule.operator, words: rule.words, sources: [at] }
+  } else if rule.operator is :append {
+    edit setting = settings[rule.key]
+    setting.words.extend(rule.words)
+    setting.sources.push(at)
+  }
 }
 
 // Nothing in a value is invented, lost or out of order: it's exactly what the named lines say.

@@ -1,6 +1,8 @@
-import ./rules { RulesFile }
+import ./rules { RulesFile, assignments }
 
-fn setting_of(text: Str) -> Setting? { resolve(RulesFile.parse(text).rules).get("A") }
+fn setting_of(text: Str) -> Setting? {
+  resolve(assignments(RulesFile.parse(text).statements)).get("A")
+}
 
 test "a later = replaces all that came before" {
   expect setting_of("A = 1\nA += 2\nA = 3\nB = 4")

@@ -1,6 +1,7 @@
 // Lists boards' final settings, and the line that each value came from.
 import printf { replace_control_chars }
-import ./origins { Origin, trace_settings }
+import ./follow { Origin, follow, list_lines }
+import ./origins { trace_settings }
 import ./rules { RulesFile }
 import ./tree { Board, Tree }
 
@@ -39,7 +40,7 @@ fn heading(tree: Tree, board: Board) -> Text {
 
 fn describe(tree: Tree, files: [RulesFile], board: Board) -> Text {
   var text = line(heading(tree, board))
-  for setting in trace_settings(files, board.chain) {
+  for setting in trace_settings(follow(list_lines(files, board.chain))) {
     whole = setting.whole.text()
     if setting.origins is [only] {
       text.add(line("  {whole}  ({location(tree, only)})"))
@@ -55,7 +56,8 @@ fn describe(tree: Tree, files: [RulesFile], board: Board) -> Text {
 }
 
 fn location(tree: Tree, origin: Origin) -> Text {
-  "{tree.folders[origin.folder].file_path()}:{origin.line}"
+  place = "{tree.folders[origin.folder].file_path()}:{origin.line}"
+  if origin.under is some(branch) { "{place}, under line {branch}" } else { place }
 }
 
 // Names and values come from strangers, so they mustn't reach a terminal as they are.

@@ -2,7 +2,7 @@
 part proofs/tree
 
 import ./disk { Child, Folder, FolderId, Problem }
-import ./rules { Rule, RulesFile }
+import ./rules { RulesFile, Statement }
 
 // The folders on a path, from the top downward. An alias stands for the folder that it leads to,
 // and no folder appears twice.
@@ -181,17 +181,17 @@ fn is_buildable(folder: Folder, has_board_below: Bool) -> Bool {
 // Each folder's settings file, by FolderId.
 pub fn Tree.files(self) -> List<RulesFile> { @folders.map(folder => folder.file) }
 
-// The rules that a build reads, in the order that it reads them.
-pub spec fn read_along(files: [RulesFile], chain: [FolderId]) -> [Rule] {
-  chain.flat_map(id => if id < files.size { files[id].rules } else { [] })
+// The statements that a build reads, in the order that it reads them.
+pub spec fn read_along(files: [RulesFile], chain: [FolderId]) -> [Statement] {
+  chain.flat_map(id => if id < files.size { files[id].statements } else { [] })
 }
 
-pub fn rules_along(files: [RulesFile], chain: [FolderId]) -> List<Rule> {
+pub fn statements_along(files: [RulesFile], chain: [FolderId]) -> List<Statement> {
   claim result == read_along(files, chain)
 
-  var rules = List<Rule>()
-  for id in chain { rules.extend(files[id].rules) }
-  rules
+  var statements = List<Statement>()
+  for id in chain { statements.extend(files[id].statements) }
+  statements
 }
 
 // Several paths may lead to the same problem, which is listed once.

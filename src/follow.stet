@@ -1,0 +1,112 @@
+// Follows a board's files from the top down as make does, through the branches that it takes.
+import ./conditions { Condition }
+import ./disk { FolderId }
+import ./rules { Rule, RulesFile, Statement }
+import ./settings { Setting, is_resolved }
+import ./tree { read_along }
+
+// A statement, and the line of a folder's file on which it begins.
+pub data Line { folder: FolderId, number: Int, statement: Statement }
+
+// The lines that a build reads, in the order that it reads them.
+pub spec fn lines_along(files: [RulesFile], chain: [FolderId]) -> [Line] {
+  claim result.map(line => line.statement) == read_along(files, chain)
+
+  // Whoever opens a line's file at its number finds that statement.
+  claim every line in result {
+    chain.has(line.folder)
+      and line.folder < files.size
+      and files[line.folder].has_statement(line.statement, line.number)
+  }
+
+  folder = chain.last() else return []
+  above = lines_along(files, chain[..chain.size - 1])
+  if folder >= files.size { return above }
+
+  file = files[folder]
+  above + range_list(0, file.statements.size)
+    .map(at => Line { folder, number: file.places[at].first_line, statement: file.statements[at] })
+}
+
+pub fn list_lines(files: [RulesFile], chain: [FolderId]) -> List<Line> {
+  claim result == lines_along(files, chain)
+
+  var lines = List<Line>()
+  for depth, folder in chain {
+    invariant lines == lines_along(files, chain[..depth])
+
+    file = files[folder]
+    for at, statement in file.statements {
+      invariant lines
+        == lines_along(files, chain[..depth]) + range_list(0, at).map(done => Line {
+          folder,
+          number: file.places[done].first_line,
+          statement: file.statements[done],
+        })
+
+      lines.push(Line { folder, number: file.places[at].first_line, statement })
+    }
+  }
+
+  lines
+}
+
+// A rule that was followed. `under` is the line that begins its innermost branch.
+pub data Origin { folder: FolderId, line: Int, under: Int?, rule: Rule }
+
+// The rules that have been followed, in order, and what they add up to.
+pub type Followed {
+  pub readonly origins: List<Origin> = [],
+  pub readonly settings: Map<Text, Setting> = Map(),
+}
+  claim is_resolved(@settings, @origins.map(origin => origin.rule))
+
+fn Followed.add(edit self, take origin: Origin) {
+  settings.apply(edit @settings, origin.rule, @origins.size)
+  @origins.push(origin)
+}
+
+// A condition looks for a branch until it takes one, and then it's done. One that's inside a branch
+// that wasn't taken is done from the start.
+type Progress = looking | taking | done
+
+// The latest branch of a condition that hasn't ended yet, and the line that began that branch.
+data Branch { line: Int, progress: Progress }
+
+pub fn follow(lines: [Line]) -> Followed {
+  var followed = Followed {}, open = List<Branch>()
+  for line in lines {
+    is_taken = open.last() is none or open[open.size - 1].progress is :taking
+    match line.statement {
+      :assignment(rule) => if is_taken {
+        under = open.last()?.line
+        followed.add(Origin { folder: line.folder, line: line.number, under, rule })
+      }
+      :directive(:begin(condition)) => open.push(followed.branch_at(line, condition, is_taken))
+      :directive(:otherwise(condition)) => {
+        previous = open.pop() else panic("a file's conditions balance")
+        open.push(followed.branch_at(line, condition, previous.progress is :looking))
+      }
+      :directive(:end) => _ = open.pop() else panic("a file's conditions balance")
+    }
+  }
+
+  followed
+}
+
+// A plain `else` has no condition.
+fn Followed.branch_at(self, line: Line, condition: Condition?, is_reached: Bool) -> Branch {
+  if not is_reached { return Branch { line: line.number, progress: :done } }
+
+  is_met = if condition is some(asked) { @meets(asked) } else { true }
+  Branch { line: line.number, progress: if is_met { :taking } else { :looking } }
+}
+
+fn Followed.meets(self, condition: Condition) -> Bool {
+  passes = match condition.test {
+    :equal(left, right) => left == right
+    :has_value(key) => @settings.get(key) is some(setting) and not setting.words.is_empty()
+  }
+
+  passes != condition.is_negated
+}

@@ -1,0 +1,26 @@
+fn followed(text: Str) -> Followed { follow(list_lines([RulesFile.parse(text)], [0])) }
+
+// The line of each rule that's followed, and the line that it's under.
+fn lines_of(text: Str) -> List<(Int, Int?)> {
+  followed(text).origins.map(origin => (origin.line, origin.under))
+}
+
+test "only the first branch whose condition is met is taken" {
+  chain = "ifdef A\nX = a\nelse ifdef B\nX = b\nelse\nX = c\nendif\nX += z\n"
+  expect lines_of("A = 1\nB = 1\n{chain}")[2..] == [(4, 3), (10, none)]
+  expect lines_of("A =\nB = 1\n{chain}")[2..] == [(6, 5), (10, none)]
+  expect lines_of("A =\nB =\n{chain}")[2..] == [(8, 7), (10, none)]
+}
+
+test "no branch is taken inside one that wasn't" {
+  expect lines_of("ifeq (a,b)\nifeq (a,a)\nX = 1\nelse\nX = 2\nendif\nX = 3\nendif\n") == []
+}
+
+test "a line after an inner condition is under the outer one again" {
+  expect lines_of("ifndef A\nifneq (a,b)\nX = 1\nendif\nX = 2\nendif\n") == [(3, 2), (5, 1)]
+}
+
+test "a condition is asked once, when it's reached" {
+  expect lines_of("ifndef A\nA = 1\nB = 1\nelse\nC = 1\nendif\n") == [(2, 1), (3, 1)]
+  expect lines_of("ifdef A\nB = 1\nendif\nA = 1\n") == [(4, none)]
+}
