@@ -1,6 +1,7 @@
-// One key's lines throughout the tree, as the planner changes them. No rule can mention another
-// key, so each key is planned by itself.
+// One key's lines throughout the tree, as the planner changes them. Wherever it isn't held, a key
+// has nothing to do with any other, so each is planned by itself.
 import ./disk { FolderId }
+import ./layout { Layout }
 import ./rules { Rule, RulesFile }
 
 // A position in a Draft's `rules`. Lines that say the same thing have the same id.
@@ -16,6 +17,7 @@ pub data Draft {
   rules: List<Rule> = [],
   written: Map<FolderId, List<Written>> = Map(),
   planned: Map<FolderId, List<RuleId>> = Map(),
+  held: Set<FolderId> = Set(),  // the folders on the path of a board whose files hold the key
 }
 
 // Returns a draft for each key, in the order of the keys, with nothing changed yet.
@@ -35,7 +37,13 @@ pub fn drafts_of(files: [RulesFile]) -> List<Draft> {
     }
   }
 
-  drafts.values().sorted_by(draft => draft.rules[0].key[..])
+  drafts.values().sorted_by(draft => draft.key())
+}
+
+pub fn Draft.key(self) -> Str { @rules[0].key }
+
+pub fn Draft.may_edit(self, layout: Layout, folder: FolderId) -> Bool {
+  not layout.is_pinned[folder] and not @held.has(folder)
 }
 
 pub fn Draft.line_count(self) -> Int { @planned.values().sum(lines => lines.size) }

@@ -11,9 +11,6 @@ pub data Layout {
   children: List<List<FolderId>>,
   is_board: List<Bool>,
   is_pinned: List<Bool>,  // whether its file has to stay as it is
-  // The root of the folder's region, or none if it's pinned or leads to no board. A region is a
-  // plain tree of folders that may be edited, and every chain enters it at its root.
-  regions: List<FolderId?>,
 }
 
 pub fn Layout.new(tree: Tree) -> Layout {
@@ -25,7 +22,6 @@ pub fn Layout.new(tree: Tree) -> Layout {
     children: List.filled(count, List<FolderId>()),
     is_board: List.filled(count, false),
     is_pinned: pinned_folders(tree),
-    regions: List<FolderId?>.filled(count, none),
   }
 
   for index, chain in layout.chains {
@@ -39,25 +35,21 @@ pub fn Layout.new(tree: Tree) -> Layout {
     }
   }
 
-  for chain in layout.chains {
-    for folder in chain {
-      if layout.is_pinned[folder] { continue }
-
-      root_above = if layout.sole_parent(folder) is some(parent) {
-        layout.regions[parent]
-      } else {
-        none
-      }
-
-      layout.regions[folder] = root_above else folder
-    }
-  }
-
   layout
 }
 
 pub fn Layout.sole_parent(self, folder: FolderId) -> FolderId? {
   if @parents[folder] is [only] { only } else { none }
+}
+
+// Every folder on the path of a board that reads one of these folders' files, by any alias.
+pub fn Layout.paths_through(self, folders: [FolderId]) -> Set<FolderId> {
+  var found = Set<FolderId>()
+  for folder in folders {
+    for index in @through[folder] { found.extend(@chains[index]) }
+  }
+
+  found
 }
 
 fn pinned_folders(tree: Tree) -> List<Bool> {
@@ -72,13 +64,6 @@ fn pinned_folders(tree: Tree) -> List<Bool> {
 
   for board in tree.unknown_boards {
     for folder in board.chain { is_pinned[folder] = true }
-  }
-
-  // The planner can't yet tell which keys a condition touches.
-  for board in tree.boards {
-    if board.chain.any(id => tree.folders[id].file.statements.any(said => said is :directive(_))) {
-      for folder in board.chain { is_pinned[folder] = true }
-    }
   }
 
   is_pinned

@@ -8,7 +8,9 @@ import ./tree { Chain }
 pub fn lift_common(edit draft: Draft, layout: Layout) {
   var line_counts = Map<FolderId, Int>()
   for folder, lines in draft.planned {
-    if layout.regions[folder] is some(root) { line_counts.get_or_insert(root, 0) += lines.size }
+    if region_root(draft, layout, folder) is some(root) {
+      line_counts.get_or_insert(root, 0) += lines.size
+    }
   }
 
   involved = involved_folders(draft, layout)
@@ -28,6 +30,19 @@ pub fn lift_common(edit draft: Draft, layout: Layout) {
       }
     }
   }
+}
+
+// A region is a plain tree of folders in which the key may be edited, and every chain enters it at
+// its root. A folder is in none if it leads to no board.
+fn region_root(draft: Draft, layout: Layout, folder: FolderId) -> FolderId? {
+  if not draft.may_edit(layout, folder) or layout.through[folder].is_empty() { return none }
+
+  var root = folder
+  while layout.sole_parent(root) is some(parent) and draft.may_edit(layout, parent) {
+    root = parent
+  }
+
+  root
 }
 
 // The part of a region that one key's plan may change. `folders` has each node's folder.
@@ -61,7 +76,7 @@ fn Region.add(
   for child in layout.children[folder] {
     if not involved.has(child) and value.is_empty() {
       is_needed = true  // No exception can unset a key.
-    } else if layout.regions[child] == @root and child != @root {
+    } else if layout.sole_parent(child) == folder and draft.may_edit(layout, child) {
       @add(draft, layout, involved, child, at, value)
     } else if not ignores_inherited(draft, layout, child) {
       is_needed = true

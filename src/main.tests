@@ -324,3 +324,53 @@ test "show names a line in a condition with the line that begins its branch" wit
   text = "ifdef LED\n  SRC += led.c\n  ifdef RGB\n    SRC += rgb.c\n  else\n    SRC += plain.c\n  endif\nendif\n"
   expect_output("show", [("m", "LED = yes\n"), ("m/b", text)], stdout)
 }
+
+test "patch lifts a key past a condition, but not the one that it holds" with scenarios {
+  stdout = """
+    --- a/m/rules.mk
+    +++ b/m/rules.mk
+    @@ -1,3 +1,4 @@
+     ifdef DEBUG
+       OPT += -g
+     endif
+    +MCU = avr
+    --- a/m/b/rules.mk
+    +++ b/m/b/rules.mk
+    @@ -1,2 +1 @@
+    -MCU = avr
+     OPT += -Os
+    --- a/m/c/rules.mk
+    +++ b/m/c/rules.mk
+    @@ -1,2 +1 @@
+    -MCU = avr
+     OPT += -Os
+
+    """
+  copied = "MCU = avr\nOPT += -Os\n"
+  expect_output(
+    "patch",
+    [("m", "ifdef DEBUG\n  OPT += -g\nendif\n"), ("m/b", copied), ("m/c", copied)],
+    stdout,
+  )
+}
+
+test "propose ends with the files that hold keys, in the order of their paths" with scenarios {
+  stdout = """
+    Nothing to propose for 3 boards in 11 lines.
+    m/rules.mk holds A, Z.
+    m/b/rules.mk holds B.
+    m-2/rules.mk holds B.
+
+    """
+  tests_b = "ifndef B\nendif\n"
+  expect_output(
+    "propose",
+    [
+      ("m-2", tests_b),
+      ("m", "ifdef Z\nA = 1\nA += 2\nendif\n"),
+      ("m/b", tests_b),
+      ("n", "ifeq (a,b)\nendif\nC = 1\n"),
+    ],
+    stdout,
+  )
+}

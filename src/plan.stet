@@ -1,6 +1,8 @@
 // Plans a shorter tree. Nothing here is trusted: the edited text is parsed again, and checked.
+import ./disk { FolderId }
 import ./draft { Draft, drafts_of }
 import ./edits { Edit, edits_of, rewrite }
+import ./held { held_keys }
 import ./layout { Layout }
 import ./lift { lift_common }
 import ./proposal { Proposal }
@@ -10,8 +12,11 @@ import ./tree { Tree }
 
 pub fn plan(take tree: Tree) -> Proposal {
   layout = Layout.new(tree)
-  var files = tree.files(), drafts = drafts_of(files), edits = List<Edit>()
-  for edit draft in drafts {
+  var files = tree.files(), edits = List<Edit>()
+  holders = holders_by_key(files)
+  for unplanned in take drafts_of(files) {
+    var draft = unplanned
+    draft.held = layout.paths_through(holders.get(draft.key()) else [])
     shorten(edit draft, layout)
     edits.append(edits_of(draft, files, layout))
   }
@@ -25,6 +30,15 @@ pub fn plan(take tree: Tree) -> Proposal {
   Proposal.check(tree, files, edits) catch breach {
     panic("the planner made a proposal that was refused, since {breach.message}")
   }
+}
+
+fn holders_by_key(files: [RulesFile]) -> Map<Text, List<FolderId>> {
+  var holders = Map<Text, List<FolderId>>()
+  for folder, file in files {
+    for key in held_keys(file.statements) { holders.get_or_insert(key, []).push(folder) }
+  }
+
+  holders
 }
 
 // One gain can make way for another, so this goes on until a round gains nothing.

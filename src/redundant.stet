@@ -6,7 +6,7 @@ import ./layout { Layout }
 // Deeper folders have larger ids and go first, so of two equal lines it's the copy that's dropped.
 pub fn drop_redundant(edit draft: Draft, layout: Layout) {
   for folder in reverse draft.planned.keys().sorted() {
-    if layout.is_pinned[folder] { continue }
+    if not draft.may_edit(layout, folder) { continue }
 
     for at in reverse 0..draft.planned[folder].size {
       if is_redundant(edit draft, layout, folder, at) { _ = draft.planned[folder].remove(at) }

@@ -1,6 +1,7 @@
 // Explains a proposal to a maintainer, key by key.
 import ./disk { Folder }
 import ./edits { Edit }
+import ./held { held_keys }
 import ./proposal { Proposal, line_count }
 import ./show { line }
 
@@ -9,15 +10,17 @@ pub fn report(proposal: Proposal) -> Text {
   for key, edits in proposal.edits.group_by(change => change.rule.key) {
     text.add(line(key))
     folders = proposal.tree.folders
-    for change in edits.sorted_by(change => folders[change.folder].path.split('/').list()) {
+    for change in edits.sorted_by(change => path_order(folders[change.folder])) {
       text.add(line("  {describe(change, folders)}"))
     }
 
     text.add("\n")
   }
 
-  text + summary(proposal)
+  text + summary(proposal) + holdings(proposal.tree.folders)
 }
+
+fn path_order(folder: Folder) -> List<Str> { folder.path.split('/').list() }
 
 fn describe(change: Edit, folders: [Folder]) -> Text {
   path = folders[change.folder].file_path()
@@ -47,4 +50,15 @@ fn summary(proposal: Proposal) -> Text {
   }
 
   text
+}
+
+fn holdings(folders: [Folder]) -> Text {
+  var rows = List<(List<Str>, Text)>()
+  for folder in folders {
+    keys = held_keys(folder.file.statements).keys().sorted()
+    if keys.is_empty() { continue }
+    rows.push((path_order(folder), line("{folder.file_path()} holds {keys.join(", ")}.")))
+  }
+
+  rows.sorted().map(((_, row)) => row).join("")
 }

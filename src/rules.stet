@@ -20,6 +20,18 @@ pub data Rule { key: Text, operator: Operator, words: List<Text> }
 
 pub type Statement = assignment(Rule) | directive(Directive)
 
+// The keys whose values the statement asks for.
+pub fn Statement.keys_read(self) -> List<Text> {
+  match self {
+    :directive(:begin(condition))
+      | :directive(:otherwise(some(condition))) => match condition.test {
+        :equal(_, _) => []
+        :has_value(key) => [key]
+      }
+    :assignment(_) | :directive(:otherwise(none)) | :directive(:end) => []
+  }
+}
+
 // The assignments, whatever conditions they're in.
 pub spec fn rules_in(statements: [Statement]) -> [Rule] {
   last = statements.last() else return []

@@ -1,0 +1,36 @@
+// The keys that can't be planned by themselves, since they depend on the build or other keys depend
+// on them.
+import ./rules { Statement }
+
+// How many conditions are open after these statements.
+pub spec fn depth(statements: [Statement]) -> Int {
+  statements.count(said => said is :directive(:begin(_)))
+    - statements.count(said => said is :directive(:end))
+}
+
+pub spec fn holds(statements: [Statement], key: Text) -> Bool {
+  any at, statement in statements {
+    statement.keys_read().has(key)
+      or (statement is :assignment(rule) and rule.key == key and depth(statements[..at]) > 0)
+  }
+}
+
+pub fn held_keys(statements: [Statement]) -> Set<Text> {
+  claim every key: Text { result.has(key) == holds(statements, key) }
+
+  var held = Set<Text>(), open = 0
+  for at, statement in statements {
+    invariant open == depth(statements[..at])
+    invariant every key: Text { held.has(key) == holds(statements[..at], key) }
+
+    held.extend(statement.keys_read())
+    match statement {
+      :assignment(rule) => if open > 0 { held.add(rule.key) }
+      :directive(:begin(_)) => open += 1
+      :directive(:otherwise(_)) => {}
+      :directive(:end) => open -= 1
+    }
+  }
+
+  held
+}

@@ -1,0 +1,53 @@
+import ./helpers { changes }
+import ./rules { RulesFile }
+
+fn held_by(text: Str) -> List<Text> { held_keys(RulesFile.parse(text).statements).keys().sorted() }
+
+test "a file holds the keys that it tests, or assigns in any branch" {
+  expect held_by("A = 1\nifdef B\nC = 1\nelse ifndef D\nelse\nE += 1\nendif\nF = 1\n")
+    == ["B", "C", "D", "E"]
+  expect held_by("ifeq (A,B)\nifeq (C,D)\nendif\nE = 1\nendif\n") == ["E"]
+}
+
+const tests_a = "ifdef A\nendif\n"
+
+test "a held key keeps its lines above, in and below the file that holds it" {
+  expect changes([
+    ("m", "A = 1\nA = 1\n"),
+    ("m/p", "A = 1\n{tests_a}A = 1\n"),
+    ("m/p/v", "A = 1\n"),
+  ]) == []
+}
+
+test "a held key is still lifted beside the path, and other keys along it" {
+  both = "A = 1\nB = 1\n"
+  expect changes([("m/a", "{both}{tests_a}"), ("m/p/1", both), ("m/p/2", both)]) == [
+    ("m", "B = 1\n"),
+    ("m/a", "A = 1\n{tests_a}"),
+    ("m/p", "A = 1\n"),
+    ("m/p/1", ""),
+    ("m/p/2", ""),
+  ]
+}
+
+test "a key is held in a folder that a board reaches by an alias" {
+  expect changes([("m/a", "A = 1\nA = 1\n"), ("n", tests_a), ("n/old", "-> m/a")]) == []
+  expect changes([("m/a", tests_a), ("n", "A = 1\nA = 1\n"), ("n/old", "-> m/a")]) == []
+}
+
+test "a folder where a key is held gets no exception for it" {
+  entries = [
+    ("m", "A = 1\n"),
+    ("m/a", "A = 2\n"),
+    ("m/b", "A = 2\n"),
+    ("m/c", "board"),
+    ("n", tests_a),
+    ("n/old", "-> m/c"),
+  ]
+  expect changes(entries) == []
+}
+
+test "a new line goes after a condition that ends its file" {
+  expect changes([("m", "ifdef B\nC = 1\nendif"), ("m/a", "A = 1\n"), ("m/b", "A = 1\n")])[0]
+    == ("m", "ifdef B\nC = 1\nendif\nA = 1\n")
+}
