@@ -34,3 +34,29 @@ pub fn held_keys(statements: [Statement]) -> Set<Text> {
 
   held
 }
+
+// Whether two lists have the same conditions, and the same lines for each key that either holds,
+// all in the same order. So a line can't be put in a condition, or taken out of one.
+pub spec fn has_same_held_lines(before: [Statement], after: [Statement]) -> Bool {
+  after.filter(statement => must_stay(statement, before, after))
+    == before.filter(statement => must_stay(statement, before, after))
+}
+
+pub spec fn must_stay(statement: Statement, before: [Statement], after: [Statement]) -> Bool {
+  :assignment(rule) = statement else return true
+  holds(before, rule.key) or holds(after, rule.key)
+}
+
+pub fn keeps_held_lines(before: [Statement], after: [Statement]) -> Bool {
+  claim result == has_same_held_lines(before, after)
+
+  held = held_keys(before).union(held_keys(after))
+  held_lines(after, held) == held_lines(before, held)
+}
+
+fn held_lines(statements: [Statement], held: Set<Text>) -> List<Statement> {
+  statements.filter(statement => {
+    :assignment(rule) = statement else return true
+    held.has(rule.key)
+  })
+}

@@ -2,9 +2,10 @@
 // only a Proposal is ever printed.
 import ./disk { Folder, FolderId }
 import ./edits { Edit }
+import ./held { has_same_held_lines, keeps_held_lines }
 import ./replay { explains, is_explained }
 import ./rules { RulesFile, assignments, rules_in }
-import ./settings { Setting, final_value, value_in }
+import ./settings { has_same_values, keeps_values }
 import ./tree { Chain, Tree, ends_unread, is_board, is_readable, read_along, statements_along }
 
 // `before` and `after` have each folder's settings file, by FolderId. The edits are in the order of
@@ -20,7 +21,7 @@ pub type Proposal {
   // The edits that `propose` lists are the change that `patch` makes.
   claim is_explained(@before, @after, @edits)
 
-  // Every board has the settings that it had, with its lists in the same order.
+  // Every board has the settings that it had, with its lists in the same order, in any build.
   claim every board in @tree.boards { has_same_settings(@before, @after, board.chain) }
 
   // No folder becomes a board, or stops being one, because a file was created.
@@ -41,11 +42,11 @@ pub type Proposal {
   // The tree gets no longer.
   claim @after.sum(file => file.line_count()) <= @before.sum(file => file.line_count())
 
+// A held key keeps its very lines. Any other keeps its value, whatever the build set beforehand.
 pub spec fn has_same_settings(before: [RulesFile], after: [RulesFile], chain: [FolderId]) -> Bool {
-  every key: Text {
-    final_value(rules_in(read_along(after, chain)), key)
-      == final_value(rules_in(read_along(before, chain)), key)
-  }
+  had = read_along(before, chain)
+  has = read_along(after, chain)
+  has_same_held_lines(had, has) and has_same_values(rules_in(had), rules_in(has))
 }
 
 pub spec fn is_untouched(before: [RulesFile], after: [RulesFile], chain: [FolderId]) -> Bool {
@@ -161,20 +162,7 @@ fn keeps_files(before: [RulesFile], after: [RulesFile], chain: [FolderId]) -> Bo
 fn keeps_settings(before: [RulesFile], after: [RulesFile], chain: [FolderId]) -> Bool {
   claim if result { has_same_settings(before, after, chain) }
 
-  had = settings.resolve(assignments(statements_along(before, chain)))
-  has = settings.resolve(assignments(statements_along(after, chain)))
-  includes(had, has) and includes(has, had)
-}
-
-fn includes(whole: Map<Text, Setting>, part: Map<Text, Setting>) -> Bool {
-  claim if result {
-    every key: Text {
-      if part.has(key) { value_in(whole, key) == value_in(part, key) }
-    }
-  }
-
-  part.all((key, setting) => {
-    other = whole.get(key) else return false
-    other.operator == setting.operator and other.words == setting.words
-  })
+  had = statements_along(before, chain)
+  has = statements_along(after, chain)
+  keeps_held_lines(had, has) and keeps_values(assignments(had), assignments(has))
 }

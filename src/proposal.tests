@@ -39,6 +39,20 @@ test "any change to a board is refused" {
   expect propose(tree_of([("a", "A = 1\nS += x\nS += y\n")]), [("a", text)]) fails :changes_a_board
 }
 
+test "a change that only shows if the build gives the key a value is refused" {
+  expect propose(tree_of([("a", "A ?= x\nA += y\n")]), [("a", "A ?= x y\n")]) fails :changes_a_board
+}
+
+test "a change that only shows in a branch that isn't taken by default is refused" {
+  (before, after) = each(
+    ("A = 1\nifdef X\nA = 1\nendif\n", "ifdef X\nA = 1\nendif\n"),
+    ("A = 1\nifdef X\nendif\n", "ifdef X\nA = 1\nendif\n"),
+    ("A = 1\nifdef A\nB = 1\nendif\nA = 2\n", "ifdef A\nB = 1\nendif\nA = 2\n"),
+    ("ifdef X\nB = 1\nendif\n", "ifdef Y\nB = 1\nendif\n"),
+  )
+  expect propose(tree_of([("a", before)]), [("a", after)]) fails :changes_a_board
+}
+
 test "a change that only shows through an alias is refused" {
   tree = tree_of([("m", "A = 1\n"), ("m/a", "A = 1\n"), ("n/old", "-> m/a")])
   expect propose(tree, [("m/a", "")]) fails :changes_a_board

@@ -72,6 +72,30 @@ pub fn apply(edit settings: Map<Text, Setting>, rule: Rule, at: Size) {
   }
 }
 
+// Whether two lists of rules give each key the same value, whatever rules come before them.
+pub spec fn has_same_values(before: [Rule], after: [Rule]) -> Bool {
+  every given: List<Rule> {
+    every key: Text {
+      final_value(given + after, key) == final_value(given + before, key)
+    }
+  }
+}
+
+pub fn keeps_values(before: [Rule], after: [Rule]) -> Bool {
+  claim if result { has_same_values(before, after) }
+
+  had = resolve(before)
+  has = resolve(after)
+  has.all((key, _) => had.has(key)) and had.all((key, setting) => {
+    other = has.get(key) else return false
+    if other.operator != setting.operator or other.words != setting.words { return false }
+
+    // `A ?= x y` isn't `A ?= x` and `A += y`, which extends a value that the build gave.
+    setting.operator is not :set_if_unset
+      or after[other.sources[0]].words == before[setting.sources[0]].words
+  })
+}
+
 // Nothing in a value is invented, lost or out of order: it's exactly what the named lines say.
 pub proof fn sources_explain_the_value(rules: [Rule], key: Text) {
   claim if final_value(rules, key) is some(value) {
