@@ -1,6 +1,7 @@
 // Follows a board's files from the top down as make does, through the branches that it takes.
 import ./conditions { Condition }
 import ./disk { FolderId }
+import ./expansion { expand }
 import ./rules { Rule, RulesFile, Statement }
 import ./settings { Setting, is_resolved }
 import ./tree { read_along }
@@ -51,19 +52,51 @@ pub fn list_lines(files: [RulesFile], chain: [FolderId]) -> List<Line> {
   lines
 }
 
-// A rule that was followed. `under` is the line that begins its innermost branch.
+// A rule that was followed, as it's written. `under` is the line that begins its innermost branch.
 pub data Origin { folder: FolderId, line: Int, under: Int?, rule: Rule }
 
-// The rules that have been followed, in order, and what they add up to.
+// The rules that have been followed, in order, and what they add up to. `applied` has the same
+// rules, after any expansion that make does at once.
 pub type Followed {
   pub readonly origins: List<Origin> = [],
+  pub readonly applied: ProofOnly<List<Rule>> = proof_only([]),
   pub readonly settings: Map<Text, Setting> = Map(),
 }
-  claim is_resolved(@settings, @origins.map(origin => origin.rule))
+  claim is_resolved(@settings, @applied) and @applied.size == @origins.size
+  claim every at, origin in @origins { is_applied_form(@applied[at], origin.rule) }
 
-fn Followed.add(edit self, take origin: Origin) {
-  settings.apply(edit @settings, origin.rule, @origins.size)
+// Only the value may differ from what's written, and only if it has a `$`.
+pub spec fn is_applied_form(applied: Rule, written: Rule) -> Bool {
+  applied.key == written.key
+    and applied.operator == written.operator
+    and (applied.words == written.words or written.has_dollar())
+}
+
+// The condition or assignment whose expansion loops, or passes the limit.
+pub data Unexpandable { folder: FolderId, line: Int }
+
+fn Followed.expand(self, text: Str, line: Line) -> Text {
+  expand(text, @settings) else fail Unexpandable { folder: line.folder, line: line.number }
+}
+
+fn Followed.assign(edit self, line: Line, rule: Rule, under: Int?) {
+  origin = Origin { folder: line.folder, line: line.number, under, rule }
+  if rule.has_dollar() and @expands_at_once(rule) {
+    @add(origin, rule.with_value(@expand(rule.value(), line)))
+  } else {
+    @add(origin, rule)
+  }
+}
+
+fn Followed.expands_at_once(self, rule: Rule) -> Bool {
+  rule.operator is :set_simple
+    or (rule.operator is :append and @settings.get(rule.key)?.operator == :set_simple)
+}
+
+fn Followed.add(edit self, take origin: Origin, applied: Rule) {
+  settings.apply(edit @settings, applied, @origins.size)
   @origins.push(origin)
+  @applied = proof_only(@applied + [applied])
 }
 
 // A condition looks for a branch until it takes one, and then it's done. One that's inside a branch
@@ -78,10 +111,7 @@ pub fn follow(lines: [Line]) -> Followed {
   for line in lines {
     is_taken = open.last() is none or open[open.size - 1].progress is :taking
     match line.statement {
-      :assignment(rule) => if is_taken {
-        under = open.last()?.line
-        followed.add(Origin { folder: line.folder, line: line.number, under, rule })
-      }
+      :assignment(rule) => if is_taken { followed.assign(line, rule, open.last()?.line) }
       :directive(:begin(condition)) => open.push(followed.branch_at(line, condition, is_taken))
       :directive(:otherwise(condition)) => {
         previous = open.pop() else panic("a file's conditions balance")
@@ -98,13 +128,13 @@ pub fn follow(lines: [Line]) -> Followed {
 fn Followed.branch_at(self, line: Line, condition: Condition?, is_reached: Bool) -> Branch {
   if not is_reached { return Branch { line: line.number, progress: :done } }
 
-  is_met = if condition is some(asked) { @meets(asked) } else { true }
+  is_met = if condition is some(asked) { @meets(asked, line) } else { true }
   Branch { line: line.number, progress: if is_met { :taking } else { :looking } }
 }
 
-fn Followed.meets(self, condition: Condition) -> Bool {
+fn Followed.meets(self, condition: Condition, line: Line) -> Bool {
   passes = match condition.test {
-    :equal(left, right) => left == right
+    :equal(left, right) => @expand(left, line) == @expand(right, line)
     :has_value(key) => @settings.get(key) is some(setting) and not setting.words.is_empty()
   }
 

@@ -24,3 +24,36 @@ test "a condition is asked once, when it's reached" {
   expect lines_of("ifndef A\nA = 1\nB = 1\nelse\nC = 1\nendif\n") == [(2, 1), (3, 1)]
   expect lines_of("ifdef A\nB = 1\nendif\nA = 1\n") == [(4, none)]
 }
+
+fn value_of(text: Str) -> Text { followed(text).settings["A"].words.join(" ") }
+
+test "only := expands at once, and += on a value that began with it" {
+  expect value_of("B = 1\nA {each("=", "?=", "+=")} $(B)\nA += $(B)\n") == "$(B) $(B)"
+  expect value_of("B = 1\nA := $(B)\nB = 2\nA += $(B) $(A)\nA ?= $(B)\n") == "1 2 1"
+  expect value_of("A := 1\nA = 2\nA += $(A)\n") == "2 $(A)"
+}
+
+test "an expansion keeps the space at its ends, and an empty one adds none" {
+  expect value_of("A := $(E)  x $(E)\nA += $(E)\n") == "  x "
+  expect value_of("A := $(E)\nA += x\n") == "x"
+}
+
+test "ifdef asks whether any text is stored, and expands nothing" {
+  expect lines_of("A = $(A)\nB := $(E)\nifdef A\nX = 1\nendif\nifdef B\nX = 2\nendif\n")[2..]
+    == [(4, 3)]
+}
+
+test "a loop matters only where make would expand it" {
+  looping = "L = $(L)\nS := 1\n"
+  expect followed(
+    "{looping}S ?= $(L)\nifdef S\nelse ifeq ($(L),)\nifeq ($(L),)\nA := $(L)\nendif\nendif\n"
+  ) succeeds
+
+  text = each(
+    "\nA := $(L)",
+    "\nS += $(L)",
+    "\nifeq (,$(L))\nendif",
+    "ifndef S\nelse ifeq ($(L),)\nendif",
+  )
+  expect followed("{looping}{text}") fails Unexpandable { line: 4, .. }
+}

@@ -11,7 +11,9 @@ pub spec fn depth(statements: [Statement]) -> Int {
 pub spec fn holds(statements: [Statement], key: Text) -> Bool {
   any at, statement in statements {
     statement.keys_read().has(key)
-      or (statement is :assignment(rule) and rule.key == key and depth(statements[..at]) > 0)
+      or (statement is :assignment(rule)
+        and rule.key == key
+        and (depth(statements[..at]) > 0 or rule.has_dollar()))
   }
 }
 
@@ -25,7 +27,7 @@ pub fn held_keys(statements: [Statement]) -> Set<Text> {
 
     held.extend(statement.keys_read())
     match statement {
-      :assignment(rule) => if open > 0 { held.add(rule.key) }
+      :assignment(rule) => if open > 0 or rule.has_dollar() { held.add(rule.key) }
       :directive(:begin(_)) => open += 1
       :directive(:otherwise(_)) => {}
       :directive(:end) => open -= 1

@@ -9,6 +9,11 @@ test "a file holds the keys that it tests, or assigns in any branch" {
   expect held_by("ifeq (A,B)\nifeq (C,D)\nendif\nE = 1\nendif\n") == ["E"]
 }
 
+test "a file holds the keys that it refers to, or gives a value with a $" {
+  expect held_by("A = $(B) $(strip $\{C})\nD += $(strip x)\nE = 1 # $(F)\n") == ["A", "B", "C", "D"]
+  expect held_by("ifeq ($(A),B)\nelse ifneq (C,$(D))\nendif\n") == ["A", "D"]
+}
+
 const tests_a = "ifdef A\nendif\n"
 
 test "a held key keeps its lines above, in and below the file that holds it" {

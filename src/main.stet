@@ -5,7 +5,7 @@ import ./disk
 import ./patch { patch }
 import ./plan { plan }
 import ./report { report }
-import ./show
+import ./show { Listing }
 import ./tree { Tree }
 
 // Surveys the rules.mk files in a tree of keyboard folders. It changes nothing.
@@ -28,7 +28,10 @@ const output_lost: u8 = 3
 
 data NoSuchBoard { name: Text }
 
-fn output_of(command: Command, tree: Tree) -> List<u8> {
+// It's incomplete if a board that it shows can't be expanded.
+data Output { bytes: List<u8>, is_complete: Bool = true }
+
+fn output_of(command: Command, tree: Tree) -> Output {
   match command {
     :show(_, wanted) => {
       for name in wanted {
@@ -37,10 +40,11 @@ fn output_of(command: Command, tree: Tree) -> List<u8> {
         }
       }
 
-      show.show(tree, wanted).into_bytes()
+      Listing { text, is_expanded } = show.show(tree, wanted)
+      Output { bytes: text.into_bytes(), is_complete: is_expanded }
     }
-    :propose(_) => report(plan(tree)).into_bytes()
-    :patch(_) => patch(plan(tree))
+    :propose(_) => Output { bytes: report(plan(tree)).into_bytes() }
+    :patch(_) => Output { bytes: patch(plan(tree)) }
   }
 }
 
@@ -81,9 +85,9 @@ fn main() -> u8 {
     return io.report(cannot_start, "settings-tree: no board was found at {e.name}")
   }
 
-  io.with_stdout(add => add(output)) catch e {
+  io.with_stdout(add => add(output.bytes)) catch e {
     return io.report(output_lost, "settings-tree: the output is incomplete: {e}")
   }
 
-  if tree.unread.is_empty() { 0 } else { partly_read }
+  if tree.unread.is_empty() and output.is_complete { 0 } else { partly_read }
 }

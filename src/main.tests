@@ -136,13 +136,13 @@ test "propose explains each edit, and counts the lines" with scenarios {
 
 test "propose says when an unread branch has held it back" with scenarios {
   with_acme(() => {
-    write_file("kb/acme/odd/rules.mk", "SRC += $(MORE)\n")
+    write_file("kb/acme/odd/rules.mk", "SRC += $(wildcard *.c)\n")
     expect run_command("propose kb") == CommandResult {
       exit_code: 1,
       stdout: "Nothing to propose for 3 boards in 5 lines.\n"
         + "1 path couldn't be read. The files above and below are left as they are.\n",
       stderr: "settings-tree: can't read acme/odd/rules.mk: "
-        + "line 1 has a $, so its value depends on the build\n",
+        + "line 1 has a $ that isn't a $(KEY), a $\{KEY} or a $(strip ...)\n",
     }
   })
 }
@@ -160,10 +160,17 @@ test "a file that an unreadable one includes isn't edited" with scenarios {
   })
 }
 
-// Runs a command on a tree that has just these files, and expects it to print just this.
-fn expect_output(command: Str, files: [(Str, Str)], stdout: Str) {
+// Runs a scene on a tree that has just these files.
+fn with_files(files: [(Str, Str)], scene: fn()) {
   scenarios.run(main, autostart: false, () => {
     for (folder, text) in files { write_file("kb/{folder}/rules.mk", text) }
+    scene()
+  })
+}
+
+// Runs a command on such a tree, and expects it to print just this.
+fn expect_output(command: Str, files: [(Str, Str)], stdout: Str) {
+  with_files(files, () => {
     expect run_command("{command} kb") == CommandResult { stdout }
   })
 }
@@ -373,4 +380,99 @@ test "propose ends with the files that hold keys, in the order of their paths" w
     ],
     stdout,
   )
+}
+
+const oled_maker = "OLED_ENABLE = yes\nSRC = matrix.c\n"
+
+const oled_board =
+  "ifeq ($(strip $(OLED_ENABLE)), yes)\n  SRC += oled.c\nelse\n  SRC += plain.c\nendif\n"
+
+test "show follows a condition on an inherited value" with scenarios {
+  stdout = """
+    m/b
+      OLED_ENABLE = yes  (m/rules.mk:1)
+      SRC = matrix.c oled.c
+          SRC = matrix.c  (m/rules.mk:2)
+          SRC += oled.c  (m/b/rules.mk:2, under line 1)
+
+    """
+  expect_output("show", [("m", oled_maker), ("m/b", oled_board)], stdout)
+}
+
+test "show prints a value as make stores it, and its lines as they're written" with scenarios {
+  maker = "DIR = lib\nA = $(DIR)/a\nB := $\{DIR}/b\nON = yes  # why\n"
+  board = "DIR = own\nB += $(A)\nifeq ($(ON),yes)\n  C = exact\n"
+    + "else ifneq ($(A),lib/a)\n  ifndef CC\n\tC = late\n  endif\nendif\n"
+  stdout = """
+    m/b
+      A = $(DIR)/a  (m/rules.mk:2)
+      B := lib/b own/a
+          B := $\{DIR}/b  (m/rules.mk:3)
+          B += $(A)  (m/b/rules.mk:2)
+      C = late  (m/b/rules.mk:7, under line 6)
+      DIR = own  (m/b/rules.mk:1)
+      ON = yes  (m/rules.mk:4)
+
+    """
+  expect_output("show", [("m", maker), ("m/b", board)], stdout)
+}
+
+test "a board that can't be expanded is unknown, which matters only if it's shown" with scenarios {
+  with_files(
+    [("m", "A = $(A) x\n"), ("m/b", "B = 1\nifeq ($(A),x)\nendif\n"), ("m/c", "B = 2\n")],
+    () => {
+      other = "m/c\n  A = $(A) x  (m/rules.mk:1)\n  B = 2  (m/c/rules.mk:1)\n"
+      expect run_command("show kb") == CommandResult {
+        exit_code: 1,
+        stdout: "m/b\n  unknown: m/b/rules.mk:2 can't be expanded\n\n{other}",
+      }
+
+      expect run_command("show kb m/c") == CommandResult { stdout: other }
+      expect run_command("propose kb").exit_code == 0
+      expect run_command("patch kb") == CommandResult {}
+    },
+  )
+}
+
+test "propose drops a held key's line from a board that doesn't hold it" with scenarios {
+  copied = "MCU = avr\nOLED_ENABLE = yes\nSRC += matrix.c\n"
+  stdout = """
+    MCU
+      + m/rules.mk: MCU = avr  (replaces 2 lines below)
+      - m/b/rules.mk:1: MCU = avr  (moves up)
+      - m/c/rules.mk:1: MCU = avr  (moves up)
+
+    OLED_ENABLE
+      - m/c/rules.mk:2: OLED_ENABLE = yes  (not needed)
+
+    10 lines would become 8, with the same settings for 2 boards.
+    m/b/rules.mk holds OLED_ENABLE, SRC.
+
+    """
+  expect_output(
+    "propose",
+    [
+      ("m", "OLED_ENABLE = yes\n"),
+      ("m/b", "{copied}ifeq ($(OLED_ENABLE),yes)\n  SRC += oled.c\nendif\n"),
+      ("m/c", copied),
+    ],
+    stdout,
+  )
+}
+
+test "another $, or a condition that never ends, still makes a file unreadable" with scenarios {
+  files = [
+    ("m/a", "ifdef NEVER\n  A := $(shell date)\nendif\n"),
+    ("m/b", "ifdef A\nB = 1\n"),
+    ("m/c", "VPATH += $(TOP_DIR)/drivers\n"),
+  ]
+  with_files(files, () => {
+    unknown = "  unknown: a settings file can't be read\n"
+    shown = run_command("show kb")
+    expect shown.exit_code == 1 and shown.stderr.contains("m/b/rules.mk")
+    expect shown.stdout
+      == "m/a\n{unknown}\nm/b\n{unknown}\nm/c\n  VPATH += $(TOP_DIR)/drivers  (m/c/rules.mk:1)\n"
+    expect run_command("propose kb").stdout
+      .ends_with("as they are.\nm/c/rules.mk holds TOP_DIR, VPATH.\n")
+  })
 }

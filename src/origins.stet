@@ -1,14 +1,14 @@
 // A board's final settings, each with the files and lines that it came from.
 import ./follow { Followed, Origin }
 import ./rules { Rule }
-import ./settings { Setting, final_value, sources_of, words_at }
+import ./settings { final_value, sources_of, words_at }
 
 // `whole` is the final value, written as a single rule.
 pub data Traced { whole: Rule, origins: List<Origin> }
 
 // Returns the settings in the order of their keys.
 pub fn trace_settings(followed: Followed) -> List<Traced> {
-  spec rules = followed.origins.map(origin => origin.rule)
+  spec rules = followed.applied
 
   // The board's settings are all there, and no others.
   claim every key: Text {
@@ -26,7 +26,7 @@ pub fn trace_settings(followed: Followed) -> List<Traced> {
     setting.origins == sources_of(rules, setting.whole.key).map(at => followed.origins[at])
   }
 
-  // Only lines that were followed are named, and their rules spell the value.
+  // Only lines that were followed are named, and unless one has a `$`, they spell the value.
   claim every setting in result {
     every origin in setting.origins {
       followed.origins.has(origin) and origin.rule.key == setting.whole.key
@@ -34,34 +34,38 @@ pub fn trace_settings(followed: Followed) -> List<Traced> {
   }
 
   claim every setting in result {
-    setting.origins.flat_map(origin => origin.rule.words) == setting.whole.words
+    (any origin in setting.origins { origin.rule.has_dollar() })
+      or setting.origins.flat_map(origin => origin.rule.words) == setting.whole.words
   }
 
-  final = followed.settings
-  final.keys().sorted().map(key => trace_one(key, final[key], followed.origins))
+  followed.settings.keys().sorted().map(key => trace_one(followed, key))
 }
 
-fn trace_one(key: Text, setting: Setting, lines: [Origin]) -> Traced {
-  spec rules = lines.map(origin => origin.rule)
-  proved require setting.sources == sources_of(rules, key)
-  proved require final_value(rules, key) is some(value) and value.words == setting.words
-  claim result.whole == Rule { key, operator: setting.operator, words: setting.words }
-  claim result.origins == setting.sources.map(at => lines[at])
-  claim result.origins.flat_map(origin => origin.rule.words) == setting.words
+fn trace_one(followed: Followed, key: Text) -> Traced {
+  spec rules = followed.applied
+  proved require followed.settings.has(key)
+  claim result.whole
+    == Rule { key, operator: followed.settings[key].operator, words: followed.settings[key].words }
+  claim result.origins == sources_of(rules, key).map(at => followed.origins[at])
+  claim (any origin in result.origins { origin.rule.has_dollar() })
+    or result.origins.flat_map(origin => origin.rule.words) == result.whole.words
 
   proof settings.sources_explain_the_value(rules, key)
-  proof same_words(rules, lines, sources_of(rules, key))
+  proof same_words(rules, followed.origins, sources_of(rules, key))
+  setting = followed.settings[key]
   Traced {
     whole: Rule { key, operator: setting.operator, words: setting.words },
-    origins: setting.sources.map(at => lines[at]),
+    origins: setting.sources.map(at => followed.origins[at]),
   }
 }
 
 proof fn same_words(rules: [Rule], origins: [Origin], positions: [Int]) {
-  require origins.map(origin => origin.rule) == rules
+  require origins.size == rules.size
   require every at in positions { 0 <= at < origins.size }
-  claim positions.map(at => origins[at]).flat_map(origin => origin.rule.words)
-    == positions.flat_map(at => words_at(rules, at))
+  claim if (every at in positions { origins[at].rule.words == rules[at].words }) {
+    positions.map(at => origins[at]).flat_map(origin => origin.rule.words)
+      == positions.flat_map(at => words_at(rules, at))
+  }
 
   if positions.size > 0 { same_words(rules, origins, positions[..positions.size - 1]) }
 }

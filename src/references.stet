@@ -45,3 +45,25 @@ fn cut_key(text: Str) -> (Str, Str)? {
 
   if is_key(key) { (key, try after) } else { none }
 }
+
+pub fn keys_in(text: Str) -> List<Text> {
+  pieces = pieces_of(text) else panic("a file with any other $ isn't read")
+  pieces.filter_map(piece => if piece is :reference(key) { key } else { none })
+}
+
+// make looks for no comment inside a `$(…)`.
+pub fn cut_comment(line: Str) -> (Str, Str?) {
+  if not line.has('$') { return line.cut('#') }
+
+  var depth = 0
+  for at, byte in line.bytes {
+    match byte {
+      '#' if depth == 0 => return (line[..at], line[at + 1..])
+      '(' if depth > 0 or line[..at].ends_with("$") => depth += 1
+      ')' if depth > 0 => depth -= 1
+      else => {}
+    }
+  }
+
+  (line, none)
+}

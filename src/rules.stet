@@ -1,11 +1,12 @@
 // The syntax of a settings file: the assignments and conditions of a makefile, and nothing else.
 import ./characters { blanks, key_characters, spaces }
-import ./conditions { Directive, read_directive }
+import ./conditions { Directive, Test, read_directive }
+import ./references { cut_comment, keys_in, pieces_of }
 
 pub const file_name = "rules.mk"
 
-// `=` and `:=` give the same text, since no rule has a $. But after `:=`, make expands a keymap's
-// `A += $(B)` at once, and not when A is used. `replaces` is whether an inherited value is lost.
+// After `:=`, make expands a value and each later `+=` at once, and not when the key is used.
+// `replaces` is whether an inherited value is lost.
 pub table Operator | symbol: Str | replaces: Bool {
   set              | "="         | true
   set_simple       | ":="        | true
@@ -18,18 +19,32 @@ pub table Operator | symbol: Str | replaces: Bool {
 // other space, such as that after the value, stays on the word before it.
 pub data Rule { key: Text, operator: Operator, words: List<Text> }
 
+pub fn Rule.value(self) -> Text { @words.join(" ") }
+
+// For a value that's in no file. It's never planned, so it needn't be split into words.
+pub fn Rule.with_value(self, value: Str) -> Rule {
+  Rule { key: @key, operator: @operator, words: if value.is_empty() { [] } else { [value] } }
+}
+
+pub fn Rule.has_dollar(self) -> Bool { @words.any(word => word.has('$')) }
+
 pub type Statement = assignment(Rule) | directive(Directive)
 
-// The keys whose values the statement asks for.
+fn Statement.test(self) -> read Test? {
+  :directive(:begin(condition)) | :directive(:otherwise(some(condition))) = self else return none
+  condition.test
+}
+
+// The texts that make may have to expand.
+fn Statement.templates(self) -> List<Text> {
+  if self is :assignment(rule) and rule.has_dollar() { return [rule.value()] }
+  if @test() is some(:equal(left, right)) { [left, right] } else { [] }
+}
+
+// The keys that the statement refers to or tests.
 pub fn Statement.keys_read(self) -> List<Text> {
-  match self {
-    :directive(:begin(condition))
-      | :directive(:otherwise(some(condition))) => match condition.test {
-        :equal(_, _) => []
-        :has_value(key) => [key]
-      }
-    :assignment(_) | :directive(:otherwise(none)) | :directive(:end) => []
-  }
+  if @test() is some(:has_value(key)) { return [key] }
+  @templates().flat_map(text => keys_in(text))
 }
 
 // The assignments, whatever conditions they're in.
@@ -96,15 +111,19 @@ spec fn is_statement(lines: [Str], first: Int, last: Int) -> Bool {
     and not lines[last - 1].ends_with("\\")
 }
 
-pub table Fault      | message: Str {
-  not_assignment     | "isn't a plain assignment"
-  refers_to_variable | "has a $, so its value depends on the build"
-  stray_backslash    | "has a backslash that doesn't join two lines"
-  unbalanced         | "has a condition that doesn't balance"
-  nul_byte           | "has a NUL byte"
+pub table Fault   | message: Str {
+  not_assignment  | "isn't a plain assignment"
+  other_dollar    | "has a $ that isn't a $(KEY), a $\{KEY} or a $(strip ...)"
+  uses_file_list  | "uses MAKEFILE_LIST, which a new file would change"
+  stray_backslash | "has a backslash that doesn't join two lines"
+  unbalanced      | "has a condition that doesn't balance"
+  nul_byte        | "has a NUL byte"
 }
 
 pub data SyntaxError { line: Int, fault: Fault }
+
+// make adds the name of each file that it reads to this key.
+const file_list = "MAKEFILE_LIST"
 
 pub fn RulesFile.empty() -> RulesFile { RulesFile { text: "", statements: [], places: [] } }
 
@@ -188,10 +207,18 @@ fn read_statement(lines: [Str]) -> Commented? {
   var joined = ""
   for line in lines { join_line(edit joined, line) }
 
-  (before_comment, comment) = joined.cut('#')
+  (before_comment, comment) = cut_comment(joined)
   code = before_comment.trim_start_chars(spaces)
   if code.is_empty() { return none }
-  Commented { statement: parse_statement(code), comment: (comment else "").trim() }
+
+  statement = parse_statement(code)
+  if statement.templates().any(text => pieces_of(text) is none) { fail Fault.other_dollar }
+  if statement.keys_read().has(file_list)
+      or (statement is :assignment(rule) and rule.key == file_list) {
+    fail Fault.uses_file_list
+  }
+
+  Commented { statement, comment: (comment else "").trim() }
 }
 
 // As in make, an assignment is tried first, so a key may be called `ifdef`.
@@ -224,7 +251,6 @@ fn parse_rule(code: Str) -> Rule {
   }
 
   value = rest.trim_start_chars(spaces)
-  if value.contains("$") { fail Fault.refers_to_variable }
 
   // It would escape the # of a comment, or swallow the next line once its space was trimmed.
   if value.trim_end_chars(spaces).ends_with("\\") { fail Fault.stray_backslash }
@@ -241,7 +267,7 @@ fn parse_rule(code: Str) -> Rule {
 
 fn Rule.code(self) -> Text {
   if @words.is_empty() { return "{@key} {@operator.symbol}" }
-  "{@key} {@operator.symbol} {@words.join(" ")}"
+  "{@key} {@operator.symbol} {@value()}"
 }
 
 // For people to read. It leaves off the space after the value, so only `line` may go in a file.

@@ -59,8 +59,27 @@ test "what isn't a plain assignment is refused" {
   expect RulesFile.parse("A = 1\n{line}\n") fails SyntaxError { line: 2, fault: :not_assignment }
 }
 
-test "a value that depends on the build is refused" {
-  expect RulesFile.parse("A = $(B)") fails SyntaxError { line: 1, fault: :refers_to_variable }
+test "a $ that isn't a reference or a strip is refused, in a value or a condition" {
+  line = each(
+    "A = $(shell date)",
+    "A := $$",
+    "A += $(strip a",
+    "A = $#",
+    "ifeq ($B,a)",
+    "else ifneq (a,$(B:x=y))",
+  )
+  expect RulesFile.parse("ifdef A\n{line}\n") fails SyntaxError { line: 2, fault: :other_dollar }
+}
+
+test "any use of MAKEFILE_LIST is refused, but not a mention of it" {
+  line =
+    each("A = $(strip $\{@})", "ifdef @", "ifeq (a,$(@))", "@ += x").replace("@", "MAKEFILE_LIST")
+  expect RulesFile.parse(line) fails SyntaxError { line: 1, fault: :uses_file_list }
+  expect RulesFile.parse("A = MAKEFILE_LIST $(MAKEFILE_LISTS) # $(MAKEFILE_LIST)") succeeds
+}
+
+test "a # inside a strip begins no comment" {
+  expect value_of("A = ($(strip (a)#b)# $(c") == "($(strip (a)#b)"
 }
 
 test "a backslash that would change meaning if lines moved is refused" {

@@ -1,8 +1,7 @@
 // Lists boards' final settings, and the line that each value came from.
 import printf { replace_control_chars }
-import ./follow { Origin, follow, list_lines }
+import ./follow { Followed, Origin, follow, list_lines }
 import ./origins { trace_settings }
-import ./rules { RulesFile }
 import ./tree { Board, Tree }
 
 // Whether `name` is one of `wanted` or is below one. Wanting nothing in particular means all.
@@ -13,11 +12,21 @@ pub fn is_selected(name: Str, wanted: [Text]) -> Bool {
   })
 }
 
-pub fn show(tree: Tree, wanted: [Text]) -> Text {
+// `is_expanded` is false if any board that's listed needed an expansion that couldn't be made.
+pub data Listing { text: Text, is_expanded: Bool }
+
+pub fn show(tree: Tree, wanted: [Text]) -> Listing {
   files = tree.files()
-  var sections = List<(Text, Text)>()
+  var sections = List<(Text, Text)>(), is_expanded = true
   for board in tree.boards {
-    if is_selected(board.name, wanted) { sections.push((board.name, describe(tree, files, board))) }
+    if not is_selected(board.name, wanted) { continue }
+
+    rows = describe(tree, follow(list_lines(files, board.chain))) catch stuck {
+      is_expanded = false
+      line("  unknown: {tree.folders[stuck.folder].file_path()}:{stuck.line} can't be expanded")
+    }
+
+    sections.push((board.name, line(heading(tree, board)) + rows))
   }
 
   for board in tree.unknown_boards {
@@ -29,7 +38,7 @@ pub fn show(tree: Tree, wanted: [Text]) -> Text {
   }
 
   sections.sort()
-  sections.map(((_, text)) => text).join("\n")
+  Listing { text: sections.map(((_, text)) => text).join("\n"), is_expanded }
 }
 
 fn heading(tree: Tree, board: Board) -> Text {
@@ -38,9 +47,9 @@ fn heading(tree: Tree, board: Board) -> Text {
   if is_alias { "{board.name} (alias of {real_path})" } else { board.name }
 }
 
-fn describe(tree: Tree, files: [RulesFile], board: Board) -> Text {
-  var text = line(heading(tree, board))
-  for setting in trace_settings(follow(list_lines(files, board.chain))) {
+fn describe(tree: Tree, followed: Followed) -> Text {
+  var text = ""
+  for setting in trace_settings(followed) {
     whole = setting.whole.text()
     if setting.origins is [only] {
       text.add(line("  {whole}  ({location(tree, only)})"))

@@ -39,7 +39,7 @@ test "every value is printed with the files and lines that it came from" (
 ) {
   tree = world(common, own, twists)
   var printed = Map<Text, Text>()
-  for section in show(tree, []).split_text("\n\n") {
+  for section in show(tree, []).text.split_text("\n\n") {
     [first, ..] = section.lines() else continue
     printed[first.cut(' ').0] = section.lines()[1..].map(row => "{row}\n").join("")
   }

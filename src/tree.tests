@@ -9,7 +9,7 @@ test "an alias inherits from the folders above the link" {
   Fs.write_file("kb/acme/pad/v1/rules.mk", "MCU = avr\n")
   Fs.write_file("kb/budget/rules.mk", "MAKER = budget\n")
   file_details.make_symlink("../acme/pad", "kb/budget/clone")
-  expect show.show(Tree.new(disk.scan("kb")), []) == """
+  expect show.show(Tree.new(disk.scan("kb")), []).text == """
     acme/pad/v1
       MAKER = acme  (acme/rules.mk:1)
       MCU = avr  (acme/pad/v1/rules.mk:1)

@@ -19,7 +19,7 @@ LINES = [
     "SRC += a.c", "SRC += b.c", "SRC = a.c", "SRC = a.c \\\n\tb.c", "SRC +=", "LED = yes   # why",
     "LED = yes   ", "LED = yes# why", "SRC += a.c  # why", "MCU = arm", "SRC := a.c",
 ]
-UNREADABLE = [b"ifeq 'a' 'a'\nMCU = avr\nendif\n", b"SRC += $(MCU).c\n", b"# caf\xe9\n", b"# \0\n"]
+UNREADABLE = [b"ifeq 'a' 'a'\nMCU = avr\nendif\n", b"SRC += $(MCU:=.c)\n", b"# caf\xe9\n", b"# \0\n"]
 OUTSIDE = Path("outside").absolute()
 
 
