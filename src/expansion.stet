@@ -1,11 +1,9 @@
 // Replaces the references in a text with the values that keys have so far.
+import ./characters { spaces_and_breaks }
 import ./references { Piece, pieces_of }
 import ./settings { Setting }
 
 const max_bytes = 1_000_000
-
-// A command line can put a line break in a value, and make strips that too.
-const stripped = ascii_set(" \t\n\r\u{b}\u{c}")
 
 // What's left to do is kept in a list, since keys may refer to each other to any depth.
 type Step = write(Piece) | finish(key: Text, start: Size)
@@ -63,5 +61,5 @@ fn steps_for(text: Str) -> List<Step> {
 }
 
 fn strip(text: Str) -> Text {
-  text.split_in(stripped).filter(word => not word.is_empty()).join(" ")
+  text.split_in(spaces_and_breaks).filter(word => not word.is_empty()).join(" ")
 }

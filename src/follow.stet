@@ -52,8 +52,11 @@ pub fn list_lines(files: [RulesFile], chain: [FolderId]) -> List<Line> {
   lines
 }
 
-// A rule that was followed, as it's written. `under` is the line that begins its innermost branch.
-pub data Origin { folder: FolderId, line: Int, under: Int?, rule: Rule }
+// Where a rule is written. `under` is the line that begins its innermost branch.
+pub data Location { folder: FolderId, line: Int, under: Int? }
+
+// A rule that was followed, as it's written. One from the command line has no location.
+pub data Origin { rule: Rule, location: Location? }
 
 // The rules that have been followed, in order, and what they add up to. `applied` has the same
 // rules, after any expansion that make does at once.
@@ -79,11 +82,13 @@ fn Followed.expand(self, text: Str, line: Line) -> Text {
   expand(text, @settings) else fail Unexpandable { folder: line.folder, line: line.number }
 }
 
-fn Followed.assign(edit self, line: Line, rule: Rule, under: Int?) {
-  origin = Origin { folder: line.folder, line: line.number, under, rule }
+// make works a value out even if the command line then overrides it, so that can still fail.
+fn Followed.assign(edit self, line: Line, rule: Rule, under: Int?, is_overridden: Bool) {
+  origin = Origin { rule, location: Location { folder: line.folder, line: line.number, under } }
   if rule.has_dollar() and @expands_at_once(rule) {
-    @add(origin, rule.with_value(@expand(rule.value(), line)))
-  } else {
+    value = @expand(rule.value(), line)
+    if not is_overridden { @add(origin, Rule.unsplit(rule.key, rule.operator, value)) }
+  } else if not is_overridden {
     @add(origin, rule)
   }
 }
@@ -106,12 +111,22 @@ type Progress = looking | taking | done
 // The latest branch of a condition that hasn't ended yet, and the line that began that branch.
 data Branch { line: Int, progress: Progress }
 
-pub fn follow(lines: [Line]) -> Followed {
+// `overrides` has the rules on make's command line, whose keys no file can change.
+pub fn follow(lines: [Line], overrides: [Rule]) -> Followed {
   var followed = Followed {}, open = List<Branch>()
+  for rule in overrides { followed.add(Origin { rule, location: none }, rule) }
+
   for line in lines {
     is_taken = open.last() is none or open[open.size - 1].progress is :taking
     match line.statement {
-      :assignment(rule) => if is_taken { followed.assign(line, rule, open.last()?.line) }
+      :assignment(rule) => if is_taken {
+        followed.assign(
+          line,
+          rule,
+          open.last()?.line,
+          overrides.any(given => given.key == rule.key),
+        )
+      }
       :directive(:begin(condition)) => open.push(followed.branch_at(line, condition, is_taken))
       :directive(:otherwise(condition)) => {
         previous = open.pop() else panic("a file's conditions balance")

@@ -1,8 +1,12 @@
-fn followed(text: Str) -> Followed { follow(list_lines([RulesFile.parse(text)], [0])) }
+fn followed(text: Str, overrides: [Rule] = []) -> Followed {
+  follow(list_lines([RulesFile.parse(text)], [0]), overrides)
+}
 
 // The line of each rule that's followed, and the line that it's under.
 fn lines_of(text: Str) -> List<(Int, Int?)> {
-  followed(text).origins.map(origin => (origin.line, origin.under))
+  followed(text).origins
+    .filter_map(origin => origin.location)
+    .map(place => (place.line, place.under))
 }
 
 test "only the first branch whose condition is met is taken" {
@@ -56,4 +60,17 @@ test "a loop matters only where make would expand it" {
     "ifndef S\nelse ifeq ($(L),)\nendif",
   )
   expect followed("{looping}{text}") fails Unexpandable { line: 4, .. }
+}
+
+test "no line changes a key that the command line gives" {
+  text = "A {each("=", ":=", "+=", "?=")} {each("x", "$(A)")}\nB := $(A)\n"
+  found = followed(text, [Rule.unsplit("A", :set, "1")]).settings
+  expect found["A"] == Setting { operator: :set, words: ["1"], sources: [0] }
+  expect found["B"].words == ["1"]
+}
+
+test "a := is expanded even if it's overridden, but a += then isn't" {
+  overrides = [Rule.unsplit("A", :set, "1")]
+  expect followed("L = $(L)\nA := $(L)\n", overrides) fails Unexpandable { line: 2, .. }
+  expect followed("L = $(L)\nA := 2\nA += $(L)\n", overrides) succeeds
 }

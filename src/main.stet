@@ -1,24 +1,40 @@
 import cli
 import file_details
 import io
+import ./characters { is_key, spaces_and_breaks }
 import ./disk
 import ./patch { patch }
 import ./plan { plan }
 import ./report { report }
+import ./rules { Rule }
 import ./show { Listing }
 import ./tree { Tree }
 
 // Surveys the rules.mk files in a tree of keyboard folders. It changes nothing.
 type Command =
-  | show(dir: cli.File, boards: List<Text>)  // print final settings, and where each came from
+  // print final settings, and where each came from
+  | show(dir: cli.File, boards: List<Text>, Build)
   | propose(dir: cli.File)  // explain which lines could be dropped or moved up
-  | patch(dir: cli.File)  // print the proposal as a patch, to apply in DIR with patch -p1
+  | patch(dir: cli.File)    // print the proposal as a patch, to apply in DIR with patch -p1
 
 Command is cli.Cli
 
+data Build {
+  set: List<(Text, Text)>,  // show the boards as `make KEY=VALUE` would build them
+}
+  where set.all(((key, _)) => is_key(key)), "a key for --set has only letters, digits and _",
+    set.all(((_, value)) => not value.has('$')), "a value for --set can't have a $"
+
+Build is cli.Cli { set as "--set KEY=VALUE" }
+
+// As in a file, make drops the space before a value.
+fn Build.overrides(self) -> List<Rule> {
+  @set.map(((key, value)) => Rule.unsplit(key, :set, value.trim_start_chars(spaces_and_breaks)))
+}
+
 fn Command.dir(self) -> cli.File {
   match self {
-    :show(named, _) | :propose(named) | :patch(named) => named
+    :show(named, _, _) | :propose(named) | :patch(named) => named
   }
 }
 
@@ -33,14 +49,14 @@ data Output { bytes: List<u8>, is_complete: Bool = true }
 
 fn output_of(command: Command, tree: Tree) -> Output {
   match command {
-    :show(_, wanted) => {
+    :show(_, wanted, build) => {
       for name in wanted {
         if not tree.has_board(board => show.is_selected(board.name, [name])) {
           fail NoSuchBoard { name }
         }
       }
 
-      Listing { text, is_expanded } = show.show(tree, wanted)
+      Listing { text, is_expanded } = show.show(tree, wanted, build.overrides())
       Output { bytes: text.into_bytes(), is_complete: is_expanded }
     }
     :propose(_) => Output { bytes: report(plan(tree)).into_bytes() }

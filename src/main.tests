@@ -476,3 +476,37 @@ test "another $, or a condition that never ends, still makes a file unreadable" 
       .ends_with("as they are.\nm/c/rules.mk holds TOP_DIR, VPATH.\n")
   })
 }
+
+test "show takes the build's values from --set, and the last for a key wins" with scenarios {
+  stdout = """
+    m/b
+      DEBUG = 1  (--set)
+      OLED_ENABLE = no  (--set)
+      SRC = matrix.c plain.c
+          SRC = matrix.c  (m/rules.mk:2)
+          SRC += plain.c  (m/b/rules.mk:4, under line 3)
+
+    """
+  with_files([("m", oled_maker), ("m/b", oled_board)], () => {
+    expect run_command("show kb m/b --set OLED_ENABLE=yes --set DEBUG=1 --set OLED_ENABLE=no")
+      == CommandResult { stdout }
+  })
+}
+
+test "a value from --set loses the space before it, and keeps all else" with scenarios {
+  with_files([("m", "C := [$(A)]\nifdef B\nD = 1\nendif\n")], () => {
+    expect run_command("show kb --set 'A= -x=1 #y ' --set 'B= '").stdout
+      == "m\n  A = -x=1 #y  (--set)\n  B =  (--set)\n  C := [-x=1 #y ]  (m/rules.mk:1)\n"
+  })
+}
+
+test "a wrong --set is a wrong command line" with scenarios {
+  with_files([("m", oled_maker), ("m/b", oled_board)], () => {
+    wrong = ["OLED_ENABLE=$(MCU)", "A=$ --set A=1", "A", "=1", "A+=1", "A:=1", "'A =1'", "é=1", ""]
+    for words in wrong.map(set => "show kb --set {set}")
+        + ["propose kb --set A=1", "patch kb --set A=1"] {
+      refused = run_command(words)
+      expect refused.exit_code == 2 and refused.stdout == "" and refused.stderr.contains("--set")
+    }
+  })
+}

@@ -22,8 +22,8 @@ pub data Rule { key: Text, operator: Operator, words: List<Text> }
 pub fn Rule.value(self) -> Text { @words.join(" ") }
 
 // For a value that's in no file. It's never planned, so it needn't be split into words.
-pub fn Rule.with_value(self, value: Str) -> Rule {
-  Rule { key: @key, operator: @operator, words: if value.is_empty() { [] } else { [value] } }
+pub fn Rule.unsplit(key: Str, operator: Operator, value: Str) -> Rule {
+  Rule { key, operator, words: if value.is_empty() { [] } else { [value] } }
 }
 
 pub fn Rule.has_dollar(self) -> Bool { @words.any(word => word.has('$')) }

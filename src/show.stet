@@ -2,6 +2,7 @@
 import printf { replace_control_chars }
 import ./follow { Followed, Origin, follow, list_lines }
 import ./origins { trace_settings }
+import ./rules { Rule }
 import ./tree { Board, Tree }
 
 // Whether `name` is one of `wanted` or is below one. Wanting nothing in particular means all.
@@ -15,13 +16,13 @@ pub fn is_selected(name: Str, wanted: [Text]) -> Bool {
 // `is_expanded` is false if any board that's listed needed an expansion that couldn't be made.
 pub data Listing { text: Text, is_expanded: Bool }
 
-pub fn show(tree: Tree, wanted: [Text]) -> Listing {
+pub fn show(tree: Tree, wanted: [Text], overrides: [Rule] = []) -> Listing {
   files = tree.files()
   var sections = List<(Text, Text)>(), is_expanded = true
   for board in tree.boards {
     if not is_selected(board.name, wanted) { continue }
 
-    rows = describe(tree, follow(list_lines(files, board.chain))) catch stuck {
+    rows = describe(tree, follow(list_lines(files, board.chain), overrides)) catch stuck {
       is_expanded = false
       line("  unknown: {tree.folders[stuck.folder].file_path()}:{stuck.line} can't be expanded")
     }
@@ -65,8 +66,9 @@ fn describe(tree: Tree, followed: Followed) -> Text {
 }
 
 fn location(tree: Tree, origin: Origin) -> Text {
-  place = "{tree.folders[origin.folder].file_path()}:{origin.line}"
-  if origin.under is some(branch) { "{place}, under line {branch}" } else { place }
+  written = origin.location else return "--set"
+  place = "{tree.folders[written.folder].file_path()}:{written.line}"
+  if written.under is some(branch) { "{place}, under line {branch}" } else { place }
 }
 
 // Names and values come from strangers, so they mustn't reach a terminal as they are.
