@@ -1,5 +1,8 @@
 import ./helpers { changes }
-import ./rules { RulesFile }
+import ./plan { plan }
+import ./rules { Rule, RulesFile }
+import ./tree { Tree }
+import ./worlds { Lines, Twists, world }
 
 fn held_by(text: Str) -> List<Text> { held_keys(RulesFile.parse(text).statements).keys().sorted() }
 
@@ -55,4 +58,35 @@ test "a folder where a key is held gets no exception for it" {
 test "a new line goes after a condition that ends its file" {
   expect changes([("m", "ifdef B\nC = 1\nendif"), ("m/a", "A = 1\n"), ("m/b", "A = 1\n")])[0]
     == ("m", "ifdef B\nC = 1\nendif\nA = 1\n")
+}
+
+// Each edit of a key's lines: its folder, its rule and whether it's a removal.
+fn edits_for(key: Str, tree: Tree) -> List<(Size, Rule, Bool)> {
+  plan(tree).edits
+    .filter(change => change.rule.key == key)
+    .map(change => (change.folder, change.rule, change.action is :remove(_)))
+}
+
+test "holding a key stops its edits on the boards' paths, and costs nothing else" (
+  common: [Lines; 4],
+  own: [Lines?; 12],
+  twists: Twists,
+  chosen: [u8; 2],
+) {
+  plain = world(common, own, twists)
+  holders = chosen[..]
+    .map(number => Int(number) % plain.folders.size)
+    .filter(id => plain.folders[id].file_state is :parsed)
+
+  // In the other tree, the same paths are closed to every key, as shared files are.
+  var holding = copy plain.folders, closed = copy plain.folders
+  for id in holders {
+    holding[id].file = RulesFile.parse("{plain.folders[id].file.text}ifdef K\nX = $(Y)\nendif\n")
+    for board in plain.boards.filter(board => board.chain.has(id)) {
+      for folder in board.chain { closed[folder].is_shared = true }
+    }
+  }
+
+  expect edits_for("K", Tree.new(holding)) == edits_for("K", Tree.new(closed))
+  expect edits_for("L", Tree.new(holding)) == edits_for("L", plain)
 }
