@@ -99,6 +99,9 @@ fn Followed.expands_at_once(self, rule: Rule) -> Bool {
 }
 
 fn Followed.add(edit self, take origin: Origin, applied: Rule) {
+  proved require is_applied_form(applied, origin.rule)
+  claim @origins == old @origins + [old origin]
+
   settings.apply(edit @settings, applied, @origins.size)
   @origins.push(origin)
   @applied = proof_only(@applied + [applied])

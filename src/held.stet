@@ -1,5 +1,7 @@
 // The keys that can't be planned by themselves, since they depend on the build or other keys depend
 // on them.
+part proofs/held
+
 import ./rules { Statement }
 
 // How many conditions are open after these statements.
@@ -53,12 +55,16 @@ pub fn keeps_held_lines(before: [Statement], after: [Statement]) -> Bool {
   claim result == has_same_held_lines(before, after)
 
   held = held_keys(before).union(held_keys(after))
+  proof same_held_lines(before, held, before, after)
+  proof same_held_lines(after, held, before, after)
   held_lines(after, held) == held_lines(before, held)
 }
 
 fn held_lines(statements: [Statement], held: Set<Text>) -> List<Statement> {
-  statements.filter(statement => {
-    :assignment(rule) = statement else return true
-    held.has(rule.key)
-  })
+  statements.filter(statement => is_held_line(statement, held))
+}
+
+fn is_held_line(statement: Statement, held: Set<Text>) -> Bool {
+  :assignment(rule) = statement else return true
+  held.has(rule.key)
 }

@@ -1,4 +1,6 @@
 // What a board's rules add up to.
+part proofs/settings
+
 import ./rules { Operator, Rule }
 
 // `operator` is that of the rule that began the value. It matters because the build may give a key
@@ -86,6 +88,17 @@ pub fn keeps_values(before: [Rule], after: [Rule]) -> Bool {
 
   had = resolve(before)
   has = resolve(after)
+  prove every given: List<Rule> {
+    every key: Text {
+      if has_same_effect(before, after, key) {
+        final_value(given + after, key) == final_value(given + before, key)
+      }
+    }
+  } by {
+    effect_on_given(given, before, key)
+    effect_on_given(given, after, key)
+  }
+
   has.all((key, _) => had.has(key)) and had.all((key, setting) => {
     other = has.get(key) else return false
     if other.operator != setting.operator or other.words != setting.words { return false }
