@@ -1,9 +1,12 @@
 // Follows a board's files from the top down as make does, through the branches that it takes.
+part proofs/follow
+
+import ./branches { Head, counted, is_taken, is_unmet, open_conditions }
 import ./conditions { Condition }
 import ./disk { FolderId }
 import ./expansion { expand }
 import ./rules { Rule, RulesFile, Statement }
-import ./settings { Setting, is_resolved }
+import ./settings { Setting, final_value, is_resolved }
 import ./tree { read_along }
 
 // A statement, and the line of a folder's file on which it begins.
@@ -29,7 +32,7 @@ pub spec fn lines_along(files: [RulesFile], chain: [FolderId]) -> [Line] {
     .map(at => Line { folder, number: file.places[at].first_line, statement: file.statements[at] })
 }
 
-pub fn list_lines(files: [RulesFile], chain: [FolderId]) -> List<Line> {
+fn list_lines(files: [RulesFile], chain: [FolderId]) -> List<Line> {
   claim result == lines_along(files, chain)
 
   var lines = List<Line>()
@@ -115,28 +118,59 @@ type Progress = looking | taking | done
 data Branch { line: Int, progress: Progress }
 
 // `overrides` has the rules on make's command line, whose keys no file can change.
-pub fn follow(lines: [Line], overrides: [Rule]) -> Followed {
-  var followed = Followed {}, open = List<Branch>()
-  for rule in overrides { followed.add(Origin { rule, location: none }, rule) }
+pub fn follow(files: [RulesFile], chain: [FolderId], overrides: [Rule]) -> Followed {
+  spec all = lines_along(files, chain)
 
-  for line in lines {
-    is_taken = open.last() is none or open[open.size - 1].progress is :taking
-    match line.statement {
-      :assignment(rule) => if is_taken {
-        followed.assign(
-          line,
-          rule,
-          open.last()?.line,
-          overrides.any(given => given.key == rule.key),
-        )
+  // However the conditions came out, just the lines in the branches that they chose were followed.
+  claim if succeeds {
+    any met: List<Bool> {
+      met.size == all.size and result.origins == counted(all, met, overrides)
+    }
+  }
+
+  // Whoever opens a named file at the named line finds that rule, and it isn't overridden.
+  claim if succeeds {
+    every origin in result.origins {
+      if origin.location is some(written) {
+        chain.has(written.folder)
+          and files[written.folder].has_statement(:assignment(origin.rule), written.line)
+          and not overrides.any(given => given.key == origin.rule.key)
+      } else {
+        overrides.has(origin.rule)
       }
-      :directive(:begin(condition)) => open.push(followed.branch_at(line, condition, is_taken))
+    }
+  }
+
+  var followed = Followed {}, open = List<Branch>()
+  for at, rule in overrides {
+    invariant followed.origins
+      == overrides[..at].map(given => Origin { rule: given, location: none })
+
+    followed.add(Origin { rule, location: none }, rule)
+  }
+
+  lines = list_lines(files, chain)
+  spec var met = List<Bool>()
+  for at, line in lines {
+    invariant met.size == at and followed.origins == counted(lines[..at], met, overrides)
+    invariant describes(open, open_conditions(lines[..at], met))
+
+    is_taking = open.last() is none or open[open.size - 1].progress is :taking
+    prove is_taking == is_taken(open_conditions(lines[..at], met))
+    match line.statement {
+      :assignment(rule) => if is_taking {
+        is_overridden = overrides.any(given => given.key == rule.key)
+        followed.assign(line, rule, open.last()?.line, is_overridden)
+      }
+      :directive(:begin(condition)) => open.push(followed.branch_at(line, condition, is_taking))
       :directive(:otherwise(condition)) => {
         previous = open.pop() else panic("a file's conditions balance")
         open.push(followed.branch_at(line, condition, previous.progress is :looking))
       }
       :directive(:end) => _ = open.pop() else panic("a file's conditions balance")
     }
+
+    spec met = met + [open.last()?.progress == :taking]
   }
 
   followed

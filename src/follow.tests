@@ -1,5 +1,5 @@
 fn followed(text: Str, overrides: [Rule] = []) -> Followed {
-  follow(list_lines([RulesFile.parse(text)], [0]), overrides)
+  follow([RulesFile.parse(text)], [0], overrides)
 }
 
 // The line of each rule that's followed, and the line that it's under.

@@ -1,6 +1,6 @@
 // Lists boards' final settings, and the line that each value came from.
 import printf { replace_control_chars }
-import ./follow { Followed, Origin, follow, list_lines }
+import ./follow { Followed, Origin, follow }
 import ./origins { trace_settings }
 import ./rules { Rule }
 import ./tree { Board, Tree }
@@ -22,7 +22,7 @@ pub fn show(tree: Tree, wanted: [Text], overrides: [Rule] = []) -> Listing {
   for board in tree.boards {
     if not is_selected(board.name, wanted) { continue }
 
-    rows = describe(tree, follow(list_lines(files, board.chain), overrides)) catch stuck {
+    rows = describe(tree, follow(files, board.chain, overrides)) catch stuck {
       is_expanded = false
       line("  unknown: {tree.folders[stuck.folder].file_path()}:{stuck.line} can't be expanded")
     }
