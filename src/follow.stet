@@ -112,7 +112,7 @@ fn Followed.add(edit self, take origin: Origin, applied: Rule) {
 
 // A condition looks for a branch until it takes one, and then it's done. One that's inside a branch
 // that wasn't taken is done from the start.
-type Progress = looking | taking | done
+pub type Progress = looking | taking | done
 
 // The latest branch of a condition that hasn't ended yet, and the line that began that branch.
 data Branch { line: Int, progress: Progress }
