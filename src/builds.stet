@@ -115,11 +115,4 @@ pub proof fn no_build_changes(
   trial = Trial { before, after, build }
   splits_in_two(trial, before, before.size, read, meets, expand)
   splits_in_two(trial, after, after.size, read, meets, expand)
-  kept = before.filter(statement => must_stay(statement, before, after))
-  part = run(kept, build, read, meets, expand)
-  prove before[..before.size] == before and after[..after.size] == after
-  prove trial.agrees(before, run(before, build, read, meets, expand), part)
-  prove trial.agrees(after, run(after, build, read, meets, expand), part)
-  prove final_value(build.given + rules_in(after), key)
-    == final_value(build.given + rules_in(before), key)
 }

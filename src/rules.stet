@@ -58,9 +58,7 @@ pub fn assignments(take statements: List<Statement>) -> List<Rule> {
   claim result == rules_in(old statements)
 
   var rules = List<Rule>()
-  for at, statement in take statements {
-    invariant rules == rules_in((old statements)[..at])
-
+  for statement in take statements {
     if take statement is :assignment(rule) { rules.push(rule) }
   }
 

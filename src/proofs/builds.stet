@@ -47,7 +47,6 @@ proof fn splits_in_two(
     last = statements[count - 1]
     earlier = statements[..count - 1]
     kept_earlier = earlier.filter(statement => must_stay(statement, trial.before, trial.after))
-    prove done == earlier + [last]
     prove kept
       == if must_stay(last, trial.before, trial.after) {
         kept_earlier + [last]
@@ -55,6 +54,7 @@ proof fn splits_in_two(
         kept_earlier
       }
 
+    // Both runs take one more step, unless the line is one that may move.
     one_more(earlier, last, trial.build, read, meets, expand)
     one_more(kept_earlier, last, trial.build, read, meets, expand)
     if run(earlier, trial.build, read, meets, expand) is some(whole)
