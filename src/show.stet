@@ -39,7 +39,7 @@ pub fn show(tree: Tree, wanted: [Text], overrides: [Rule] = []) -> Listing {
   }
 
   sections.sort()
-  Listing { text: sections.map(((_, text)) => text).join("\n"), is_expanded }
+  Listing { text: sections.map(((_, text)) => text[..]).join("\n"), is_expanded }
 }
 
 fn heading(tree: Tree, board: Board) -> Text {
