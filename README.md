@@ -8,7 +8,8 @@ and an alias.
 ## Running it
 Build it with `stet build`, which writes `tmp/main`.
 
-`show DIR [BOARDS...]` prints final settings, and the line that each value came from:
+`show DIR [BOARDS...] [--set KEY=VALUE]...` prints final settings, and the line that each value came
+from:
 
     $ tmp/main show example acme/pad/rev2 budget
     acme/pad/rev2
@@ -36,7 +37,8 @@ Build it with `stet build`, which writes `tmp/main`.
       - acme/pad/rev2/rules.mk:1: MCU = RP2040  (moves up)
       - acme/tenkey/rules.mk:1: MCU = RP2040  (moves up)
     …
-    13 lines would become 9, with the same settings for 5 boards.
+    20 lines would become 16, with the same settings for 6 boards.
+    glow/mini/rules.mk holds OLED_ENABLE, SRC.
 
 **Two lines that look alike may both stay.** To make, the space after a value is part of it, up to
 the comment or the line break. So `A = yes   # why` gives another value than `A = yes`, as a keymap's
@@ -56,14 +58,49 @@ its edits depend on each other, and add `--binary` to `patch` if any file has CR
 | Exit code | Meaning |
 |-|-|
 | 0 | The whole tree was read. |
-| 1 | Standard error lists what couldn't be read. The output covers the rest. |
+| 1 | Standard error lists what couldn't be read, or `show` says that a board can't be expanded. The output covers the rest. |
 | 2 | The command line is wrong, the top folder can't be read, or a named board wasn't found. |
 | 3 | The output couldn't be written. |
 | 141 | The reader of the output went away, as `head` does. |
 
 A tree of 20,000 boards and 320,000 lines takes about 3 seconds and 430 MB.
 
+## Conditions and references
+A file may have `ifeq`, `ifneq`, `ifdef`, `ifndef`, `else` and `endif`, and may refer to a key by
+`$(KEY)`, `${KEY}` or `$(strip …)`. This is `example/glow/mini/rules.mk`:
+
+    ifeq ($(strip $(OLED_ENABLE)),yes)
+      SRC += oled.c
+    else
+      SRC += plain.c
+    endif
+
+`show` follows the branch that make would take, and names the line that begins it:
+
+    $ tmp/main show example glow
+    glow/mini
+      OLED_ENABLE = yes  (glow/rules.mk:1)
+      SRC = matrix.c oled.c
+          SRC = matrix.c  (glow/rules.mk:2)
+          SRC += oled.c  (glow/mini/rules.mk:2, under line 1)
+
+With `--set`, it shows what `make OLED_ENABLE=no` would build:
+
+    $ tmp/main show example glow --set OLED_ENABLE=no
+    glow/mini
+      OLED_ENABLE = no  (--set)
+      SRC = matrix.c plain.c
+          SRC = matrix.c  (glow/rules.mk:2)
+          SRC += plain.c  (glow/mini/rules.mk:4, under line 3)
+
+A proposal has to be right for every build, so `propose` and `patch` take no `--set`. Instead, that
+file *holds* `OLED_ENABLE`, which it reads, and `SRC`, which it assigns in a condition. No line for
+either is added or removed in any folder on the path of a board that reads the file. Other keys are
+tidied as usual, and `propose` ends by listing what each file holds.
+
 ## Limits
+- **If the build's own value for a key has a `$`, it may read any key, and isn't protected.** With
+  `make 'A=$(B)'`, a condition on `A` reads `B`, whose lines may have moved since no file holds it.
 - **A board that the survey can't follow isn't always protected.** A folder that can't be listed, or
   isn't surveyed, may hide a link to anywhere. An include is noticed only if an unreadable `rules.mk`
   spells out the path, as in `include keyboards/acme/rules.mk`, and not if it goes through a variable
@@ -80,11 +117,15 @@ were read from the disk, and stop before anything is printed.
 - Every board and every unreadable branch among those folders is found, by whatever aliases it's
   reached. No board is made up, and one below an unreadable file gets no settings. A board here is a
   chain of folders, so its name is only tested, as is listing two aliases that share a chain.
-- Each rule is what the lines at its line number say. No assignment is skipped or put out of order.
-  Reading a single statement, as a rule or as a comment, is only tested.
-- A board's settings are what `=`, `:=`, `+=` and `?=` make of its rules, with no key missing or
-  added. Each value names just the files and lines that count, and those lines add up to exactly that
-  value.
+- Each assignment or condition is what the lines at its line number say. None is skipped or put out
+  of order. Reading a single statement or comment is only tested, as is that conditions balance.
+- However a board's conditions come out, just the lines in the branches that they choose are followed,
+  each under the line that begins its branch. No line counts for a key that `--set` gives. Whether a
+  condition is met is only tested.
+- A board's settings are what `=`, `:=`, `+=` and `?=` make of the lines that were followed, with no
+  key missing or added. Each value names just the files and lines that count. Unless one of those has
+  a `$`, they add up to exactly that value. What a `$` expands to, and when, is only tested, as is
+  which boards can't be expanded.
 - The program only reads files. It never writes one.
 - It reads no file's contents outside `DIR`, and lists no folder there. It opens just the folder that
   the command line names, and reads only through Stet's `io.Folder`, which is trusted to follow no link
@@ -92,14 +133,19 @@ were read from the disk, and stop before anything is printed.
 
 **Checked on every run.** The planner isn't proved. Its edited files are parsed again and checked,
 and it would panic, printing no proposal, if they failed. It's proved that in whatever passes:
-- every board has the same values as before, as the survey reads them, byte for byte and each of the
-  same kind, by every alias;
+- every board, by every alias, has the same conditions and the same lines for its held keys, in the
+  same order. Each other key has the same value as before, as the survey reads it, byte for byte and
+  of the same kind, whatever the build gave it beforehand;
+- so in a model of make, no build of any board changes, whatever it gives to any keys on the command
+  line or beforehand. The model allows any way of expanding a text that depends only on the keys that
+  the board's files refer to or test. Finding those keys in a text is only tested;
 - no folder becomes a board or stops being one;
 - no file changes above an unreadable branch, or for a board below an unreadable file;
 - no file that was found to have two names, or to be included, is changed or created;
 - the total number of lines doesn't go up;
 - each removal that `propose` lists names a line that has that rule, the listed edits turn each
-  file's rules into those of the text that `patch` aims for, and a file with no edit doesn't change.
+  file's statements into those of the text that `patch` aims for, and a file with no edit doesn't
+  change.
 
 **Only tested**
 - Reading the disk: listing folders, following links, and noticing shared, included and unreadable
@@ -110,8 +156,13 @@ and it would panic, printing no proposal, if they failed. It's proved that in wh
   has to give every board the same values, byte for byte and each of the same kind, once `patch` or
   `git apply` has applied the proposal. That includes the boards that `show` calls unknown. Random
   lines of awkward characters are compared byte for byte too.
+- That make follows conditions and references as the survey does. On random trees that have them, in
+  several random builds each, `show` has to print what make stores and name only lines that make
+  followed, and the patch has to change no board. Awkward conditions are compared with make too.
 - Printing. On random trees, the files and lines that `show` prints are compared with a plain model,
   and the edits, line numbers and totals that `propose` prints are compared with what `patch` prints.
-- The reason that's given for each edit, and what becomes of comments.
+- The reason that's given for each edit, what becomes of comments, and the `holds` lines.
+- That a held key's lines stay put in every folder on the path, even where moving one would leave
+  each board's lines in the same order, and that holding a key costs no savings on other keys.
 - That the planner passes its check, and finds the savings. Its search for where to put lines is
   compared with brute force on small trees, and on random trees a second survey has nothing to propose.
