@@ -1,9 +1,9 @@
 # Notes
 
 ## Open questions
-- Is a plain assignment to `MAKEFILE_LIST` a use of it? It's taken to be one, so its file is
-  unreadable, though it has no condition or reference. make adds to that key with each file that it
-  reads, so following the line would break rules 1 and 4.
+- Does naming an alias, as in `patch example budget/slab_clone`, name the folder that it leads to?
+  It's taken not to. Its boards are counted, but its files belong to the maker who really has them,
+  and are edited only if that path is named. Otherwise two makers' patches could edit the same file.
 
 ## Rules that must always hold
 1. After the whole proposal is applied, make gives every board the values that it had, byte for
@@ -18,6 +18,9 @@
 5. A survey changes nothing on my disk. It prints a patch, and never applies it.
 6. A survey never reads or prints the contents of a file outside the folder that I gave it. Out
    there, it only asks where a link or an include leads.
+7. A patch for named folders changes no file outside them.
+8. Patches made from the same tree, for folders that don't overlap, can be merged in any order, and
+   any of them can be left out. Rules 1 to 3 hold for whichever are merged.
 
 ## Other rules
 Boards
@@ -42,8 +45,8 @@ Reading
 - A file counts as unreadable if it isn't UTF-8, or has anything else, even in a branch that isn't
   taken. That includes an include, a NUL byte, any other `$` (even `$$` or `${strip …}`), a condition
   in quotes or with text after it, conditions that don't balance within the file, and any use of
-  `MAKEFILE_LIST`. Boards below it are shown as unknown. A byte order mark is allowed at the start,
-  and a no-break space doesn't count as space.
+  `MAKEFILE_LIST`, even a plain assignment. Boards below it are shown as unknown. A byte order mark
+  is allowed at the start, and a no-break space doesn't count as space.
 - A link counts as an unreadable branch if it leads to nothing, to a folder that isn't surveyed, or
   back to a folder that's already on the path. So does a `rules.mk` link that leaves the tree.
 - A folder that can't be listed counts as holding no board, so one with a `rules.mk` above it may be
@@ -101,3 +104,15 @@ Proposing
   the value ends in space and has no comment, the line ends in a bare `#`, so that an editor that
   trims lines can't change a board. An empty value is written as `A =` or `A =  # why`.
 - Line counts include comments and blank lines, and count a shared file under each of its names.
+
+Proposing for named folders
+- A file is in a named folder if its real path is, with no alias on the way. A board is in one if its
+  name is, as for `show`.
+- Every board in the tree keeps its settings, including one that enters a named folder by an alias.
+  So a file that the `holds` lines leave out may still hold a key there.
+- An alias may lead out of the named folders, to files that another patch edits. That patch may drop
+  a line for repeating what the alias inherits. So a key keeps the value that it has at the alias,
+  unless every board there ends up with a `=` or `:=` value that doesn't begin with it. If a board's
+  path comes back into the named folders, every key keeps its value at that alias.
+- `holds` lines include the files that a board with unknown settings reads. The totals leave that
+  board out, as they do for the whole tree.
