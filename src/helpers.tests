@@ -58,8 +58,8 @@ fn folder_at(edit folders: List<Folder>, path: Str) -> FolderId {
 }
 
 // Plans a tree, and returns the new text of each file that changes, by its folder's path.
-pub fn changes(entries: [(Str, Str)]) -> List<(Text, Text)> {
-  proposal = plan(tree_of(entries))
+pub fn changes(entries: [(Str, Str)], names: [Text] = []) -> List<(Text, Text)> {
+  proposal = plan(tree_of(entries), names)
   var changed = List<(Text, Text)>()
   for id, file in proposal.after {
     if file != proposal.before[id] { changed.push((proposal.tree.folders[id].path, file.text)) }

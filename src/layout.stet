@@ -1,5 +1,6 @@
 // The shape of the tree as the planner needs it, which is the same for every key.
 import ./disk { FolderId }
+import ./names { mark_named }
 import ./tree { Chain, Tree }
 
 // Every list but `chains` is indexed by FolderId, and knows only the paths that lead to boards.
@@ -13,15 +14,16 @@ pub data Layout {
   is_pinned: List<Bool>,  // whether its file has to stay as it is
 }
 
-pub fn Layout.new(tree: Tree) -> Layout {
+pub fn Layout.new(tree: Tree, names: [Text]) -> Layout {
   count = tree.folders.size
+  is_named = mark_named(tree.folders, names)
   var layout = Layout {
     chains: Set.of(tree.boards.map(board => board.chain)).keys(),
     through: List.filled(count, List<Size>()),
     parents: List.filled(count, List<FolderId>()),
     children: List.filled(count, List<FolderId>()),
     is_board: List.filled(count, false),
-    is_pinned: pinned_folders(tree),
+    is_pinned: pinned_folders(tree, is_named),
   }
 
   for index, chain in layout.chains {
@@ -52,8 +54,9 @@ pub fn Layout.paths_through(self, folders: [FolderId]) -> Set<FolderId> {
   found
 }
 
-fn pinned_folders(tree: Tree) -> List<Bool> {
-  var is_pinned = tree.folders.map(folder => folder.is_shared)
+fn pinned_folders(tree: Tree, is_named: [Bool]) -> List<Bool> {
+  var is_pinned =
+    List.filled_by(is_named.size, id => tree.folders[id].is_shared or not is_named[id])
 
   // The top is above the makers, so unless it has a file already, a build may not look for one.
   if tree.folders[disk.top].file_state is :absent { is_pinned[disk.top] = true }

@@ -3,6 +3,7 @@ import file_details
 import io
 import ./characters { is_key, spaces_and_breaks }
 import ./disk
+import ./names { is_selected }
 import ./patch { patch }
 import ./plan { plan }
 import ./report { report }
@@ -51,7 +52,7 @@ fn output_of(command: Command, tree: Tree) -> Output {
   match command {
     :show(_, wanted, build) => {
       for name in wanted {
-        if not tree.has_board(board => show.is_selected(board.name, [name])) {
+        if not tree.has_board(board => is_selected(board.name, [name])) {
           fail NoSuchBoard { name }
         }
       }

@@ -10,8 +10,9 @@ import ./redundant { drop_redundant }
 import ./rules { RulesFile }
 import ./tree { Tree }
 
-pub fn plan(take tree: Tree) -> Proposal {
-  layout = Layout.new(tree)
+// With any names, only the files at or below those folders change.
+pub fn plan(take tree: Tree, names: [Text] = []) -> Proposal {
+  layout = Layout.new(tree, names)
   var files = tree.files(), edits = List<Edit>()
   holders = holders_by_key(files)
   for unplanned in take drafts_of(files) {
@@ -27,7 +28,7 @@ pub fn plan(take tree: Tree) -> Proposal {
     }
   }
 
-  Proposal.check(tree, files, edits) catch breach {
+  Proposal.check(tree, files, edits, names) catch breach {
     panic("the planner made a proposal that was refused, since {breach.message}")
   }
 }

@@ -3,15 +3,18 @@
 import ./disk { Folder, FolderId }
 import ./edits { Edit }
 import ./held { has_same_held_lines, keeps_held_lines }
+import ./names { is_selected, mark_named }
 import ./replay { explains, is_explained }
 import ./rules { RulesFile, assignments, rules_in }
 import ./settings { has_same_values, keeps_values }
 import ./tree { Chain, Tree, ends_unread, is_board, is_readable, read_along, statements_along }
 
-// `before` and `after` have each folder's settings file, by FolderId. The edits are in the order of
-// their keys.
+// `before` and `after` have each folder's settings file, by FolderId, and `is_named` has whether
+// it's at or below one of `names`. The edits are in the order of their keys.
 pub type Proposal {
   pub readonly tree: Tree,
+  pub readonly names: List<Text>,
+  pub readonly is_named: List<Bool>,
   pub readonly before: List<RulesFile>,
   pub readonly after: List<RulesFile>,
   pub readonly edits: List<Edit>,
@@ -37,6 +40,12 @@ pub type Proposal {
   // A file that a link or an include leads to doesn't change, since the edit would land twice.
   claim every id, folder in @tree.folders {
     if folder.is_shared { @after[id] == @before[id] }
+  }
+
+  // No file changes outside the named folders.
+  claim @is_named == @tree.folders.map(folder => is_selected(folder.path, @names))
+  claim every id, is_inside in @is_named {
+    if not is_inside { @after[id] == @before[id] }
   }
 
   // The tree gets no longer.
@@ -85,6 +94,7 @@ pub table Breach        | message: LogLine {
   adds_or_hides_a_board | "it would change which folders are boards"
   touches_unread        | "it would edit a file above or in a branch that couldn't be read"
   touches_shared        | "it would edit a file that's used elsewhere too"
+  touches_unnamed       | "it would edit a file outside the named folders"
   adds_lines            | "it would make the tree longer"
   misstated             | "its edits aren't the change that it makes"
 }
@@ -93,10 +103,14 @@ pub fn Proposal.check(
   take tree: Tree,
   take after: List<RulesFile>,
   take edits: List<Edit>,
+  names: [Text] = [],
 ) -> Proposal {
   require after.size == tree.folders.size
   claim if succeeds {
-    result.tree == old tree and result.after == old after and result.edits == old edits
+    result.tree == old tree
+      and result.after == old after
+      and result.edits == old edits
+      and result.names == names
   }
 
   before = tree.files()
@@ -109,8 +123,10 @@ pub fn Proposal.check(
     fail Breach.touches_unread
   }
 
+  is_named = mark_named(tree.folders, names)
   for id, folder in tree.folders {
     if folder.is_shared and after[id] != before[id] { fail Breach.touches_shared }
+    if not is_named[id] and after[id] != before[id] { fail Breach.touches_unnamed }
   }
 
   if line_count(after) > line_count(before) { fail Breach.adds_lines }
@@ -118,7 +134,7 @@ pub fn Proposal.check(
   if not keeps_boards(tree, after) { fail Breach.adds_or_hides_a_board }
   if not explains(before, after, edits) { fail Breach.misstated }
 
-  Proposal { tree, before, after, edits }
+  Proposal { tree, names, is_named, before, after, edits }
 }
 
 fn keeps_boards(tree: Tree, after: [RulesFile]) -> Bool {

@@ -1,7 +1,7 @@
 import ./helpers { tree_of }
 
 // Checks a proposal to give these folders' files these texts, by replacing every rule in them.
-fn propose(tree: Tree, texts: [(Str, Str)]) -> Proposal {
+fn propose(tree: Tree, texts: [(Str, Str)], names: [Text] = []) -> Proposal {
   var after = tree.files(), edits = List<Edit>()
   for (path, text) in texts {
     folder = tree.folders.find_where(other => other.path == path) else panic("no such folder")
@@ -16,7 +16,7 @@ fn propose(tree: Tree, texts: [(Str, Str)]) -> Proposal {
     }
   }
 
-  Proposal.check(tree, after, edits)
+  Proposal.check(tree, after, edits, names)
 }
 
 test "a lift that changes no board is accepted" {
@@ -69,6 +69,17 @@ test "an edit above or below what couldn't be read is refused" {
 test "an edit to a shared file is refused" {
   tree = tree_of([("a", "A = 1\nA = 1\n"), ("a", "shared")])
   expect propose(tree, [("a", "A = 1\n")]) fails :touches_shared
+}
+
+test "an edit or a new file outside the named folders is refused" {
+  tree = tree_of([("m/a", "A = 1\nA = 1\n"), ("m/b", "A = 1\n"), ("n/old", "-> m/a")])
+  expect propose(tree, [("m/a", "A = 1\n")], ["m/a"]) succeeds
+  expect propose(tree, [("m/a", "A = 1\n")], [each("m/b", "n", "n/old")]) fails :touches_unnamed
+  expect propose(
+    tree,
+    [("m", "A = 1\n"), ("m/a", "A = 1\n"), ("m/b", "")],
+    ["m/a", "m/b"],
+  ) fails :touches_unnamed
 }
 
 test "a new file is refused if it would add a board, or stop a folder from being one" {

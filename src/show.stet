@@ -1,17 +1,10 @@
 // Lists boards' final settings, and the line that each value came from.
 import printf { replace_control_chars }
 import ./follow { Followed, Origin, follow }
+import ./names { is_selected }
 import ./origins { trace_settings }
 import ./rules { Rule }
 import ./tree { Board, Tree }
-
-// Whether `name` is one of `wanted` or is below one. Wanting nothing in particular means all.
-pub fn is_selected(name: Str, wanted: [Text]) -> Bool {
-  wanted.is_empty() or wanted.any(spelled => {
-    folder = spelled.trim_suffix("/").trim_prefix("./")
-    folder == "." or "{name}/".starts_with("{folder}/")
-  })
-}
 
 // `is_expanded` is false if any board that's listed needed an expansion that couldn't be made.
 pub data Listing { text: Text, is_expanded: Bool }
