@@ -78,5 +78,32 @@ pub fn Draft.is_same_value(self, a: [RuleId], b: [RuleId]) -> Bool {
 
   @rules[a[0]].operator == @rules[b[0]].operator
     and a.sum(id => @rules[id].words.size) == b.sum(id => @rules[id].words.size)
-    and (a == b or a.flat_map(id => @rules[id].words) == b.flat_map(id => @rules[id].words))
+    and (a == b or @words(a) == @words(b))
 }
+
+// The positions at which an alias takes a chain out of the named folders with a value that has to
+// stay. What lies beyond is another patch's to edit, and that may drop a line for repeating the
+// value. It can't if the board overrides it with something else. But if the chain comes back in,
+// this patch could come to rely on a new value, which the other doesn't know to pass on.
+pub fn Draft.kept_exits(self, layout: Layout, chain: [FolderId]) -> List<Size> {
+  var exits = List<Size>()
+  for at in 1..chain.size {
+    if layout.is_named[chain[at]] or not layout.is_named[chain[at - 1]] { continue }
+
+    comes_back = chain[at..].any(folder => layout.is_named[folder])
+    if comes_back or not @overrides(@recipe(chain), @recipe(chain[..at])) { exits.push(at) }
+  }
+
+  exits
+}
+
+// Whether a board's value starts again, and doesn't begin with the one that was passed down to it.
+fn Draft.overrides(self, last: [RuleId], passed: [RuleId]) -> Bool {
+  if last.is_empty() or not @rules[last[0]].operator.replaces { return false }
+
+  passed.is_empty()
+    or @rules[passed[0]].operator != @rules[last[0]].operator
+    or not @words(last).starts_with(@words(passed))
+}
+
+fn Draft.words(self, recipe: [RuleId]) -> List<Text> { recipe.flat_map(id => @rules[id].words) }

@@ -11,6 +11,7 @@ pub data Layout {
   parents: List<List<FolderId>>,  // more than one if an alias leads here from another folder
   children: List<List<FolderId>>,
   is_board: List<Bool>,
+  is_named: List<Bool>,   // whether it's at or below a named folder
   is_pinned: List<Bool>,  // whether its file has to stay as it is
 }
 
@@ -24,6 +25,7 @@ pub fn Layout.new(tree: Tree, names: [Text]) -> Layout {
     children: List.filled(count, List<FolderId>()),
     is_board: List.filled(count, false),
     is_pinned: pinned_folders(tree, is_named),
+    is_named,
   }
 
   for index, chain in layout.chains {

@@ -86,11 +86,14 @@ fn Region.add(
   if is_needed { @nodes[at].need = value }
 }
 
-// Whether every board at or below a folder replaces the value that the folder inherits.
+// Whether every board at or below a folder replaces the value that the folder inherits, and does so
+// before another patch could rely on that.
 fn ignores_inherited(draft: Draft, layout: Layout, folder: FolderId) -> Bool {
   layout.through[folder].all(index => {
     chain = layout.chains[index]
-    draft.replaces_value(chain[position_in(chain, folder)..])
+    start = position_in(chain, folder)
+    end = draft.kept_exits(layout, chain).first_where(exit => exit >= start) else chain.size
+    draft.replaces_value(chain[start..end])
   })
 }
 

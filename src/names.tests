@@ -35,3 +35,66 @@ test "a board outside the named folders keeps what it reads inside them" {
   expect changes([("m/a", "A = 1\nA = 1\n"), ("n", "ifdef A\nendif\n"), ("n/old", "-> m/a")], ["m"])
     == []
 }
+
+// n/old reads n's file and then m/a's. It needs one of the two lines, and each makes the other
+// look redundant.
+test "two makers don't each drop a line for the other's sake" {
+  entries = [
+    ("m", "A = 1\n"),
+    ("m", "board"),
+    ("m/a", "A = 1\n"),
+    ("n", "A = 1\n"),
+    ("n/old", "-> m/a"),
+  ]
+  expect changes(entries, ["m"]) == [("m/a", "")]
+  expect changes(entries, ["n"]) == []
+}
+
+test "a line stays above an alias whose list begins with it" {
+  entries = [
+    ("m", "S = x\n"),
+    ("m", "board"),
+    ("m/a", "S = x\nS += y\n"),
+    ("n", "S = x\n"),
+    ("n/old", "-> m/a"),
+  ]
+  expect changes(entries, ["m"]) == [("m/a", "S += y\n")]
+  expect changes(entries, ["n"]) == []
+}
+
+test "nothing is lifted over an alias whose board may come to rely on what it inherits" {
+  entries = [
+    ("", "A = 1\n"),
+    ("m/a", "A = 1\n"),
+    ("n/b", "A = 2\n"),
+    ("n/c", "A = 2\n"),
+    ("n/old", "-> m/a"),
+  ]
+  expect changes(entries, ["m"]) == [("m/a", "")]
+  expect changes(entries, ["n"]) == []
+}
+
+test "lines are still dropped and lifted above an alias that has another value" {
+  own = each("A = 3\n", "A := 1\n", "A = 12\n")
+  expect changes([("m/a", own), ("n", "A = 1\n"), ("n/old", "-> m/a")], ["n"]) == [("n", "")]
+  expect changes([("m/a", own), ("n/b", "A = 1\n"), ("n/c", "A = 1\n"), ("n/old", "-> m/a")], ["n"])
+    == [("n", "A = 1\n"), ("n/b", ""), ("n/c", "")]
+}
+
+test "an alias that stays within the named folders holds nothing back" {
+  entries = [("m/a", "A = 1\n"), ("n", "A = 1\n"), ("n/old", "-> m/a")]
+  expect changes(entries, ["m", "n"]) == [("n", "")]
+}
+
+// n/old/back reads n's file, then m's, then n/p's.
+test "a path that comes back into the named folders brings the value that it had" {
+  entries = [
+    ("n", "A = 1\n"),
+    ("n/a", "A = 2\n"),
+    ("n/b", "A = 2\n"),
+    ("n/p", "A = 2\n"),
+    ("n/old", "-> m"),
+    ("m/back", "-> n/p"),
+  ]
+  expect changes(entries, ["n"]) == []
+}

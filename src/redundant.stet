@@ -14,16 +14,24 @@ pub fn drop_redundant(edit draft: Draft, layout: Layout) {
   }
 }
 
-// Tries each board without the line. The draft ends up as it began.
 fn is_redundant(edit draft: Draft, layout: Layout, folder: FolderId, at: Size) -> Bool {
   for index in layout.through[folder] {
     chain = layout.chains[index]
-    with_line = draft.recipe(chain)
-    line = draft.planned[folder].remove(at)
-    without_line = draft.recipe(chain)
-    draft.planned[folder].insert(at, line)
-    if not draft.is_same_value(with_line, without_line) { return false }
+    if is_missed(edit draft, chain, folder, at) { return false }
+
+    for exit in draft.kept_exits(layout, chain) {
+      if is_missed(edit draft, chain[..exit], folder, at) { return false }
+    }
   }
 
   true
+}
+
+// Tries a chain without the line. The draft ends up as it began.
+fn is_missed(edit draft: Draft, chain: [FolderId], folder: FolderId, at: Size) -> Bool {
+  with_line = draft.recipe(chain)
+  line = draft.planned[folder].remove(at)
+  without_line = draft.recipe(chain)
+  draft.planned[folder].insert(at, line)
+  not draft.is_same_value(with_line, without_line)
 }

@@ -44,6 +44,21 @@ pub type Twist =
 pub type Lines = List<Line> where it.size <= 3
 pub type Twists = List<Twist> where it.size <= 4
 
+// The patch that names each folder, if any does.
+pub type Owner = nobody | first | second | third
+
+// The names for each of three patches. A name is left out if it's inside an earlier one, so no two
+// patches overlap, and a patch with no names is left out.
+pub fn name_lists(owners: [Owner; 12]) -> List<List<Text>> {
+  var taken = List<Spot>()
+  for spot in Spot.all[1..] {
+    is_free = not taken.any(above => spot.path.starts_with("{above.path}/"))
+    if is_free and owners[Int(spot)] is not :nobody { taken.push(spot) }
+  }
+
+  taken.group_by(spot => owners[Int(spot)]).map((_, spots) => spots.map(spot => "{spot.path}"))
+}
+
 // Each folder has the lines that its level shares, so that there's much to lift, or else its own.
 pub fn world(common: [Lines; 4], own: [Lines?; 12], twists: [Twist]) -> Tree {
   var entries = List<(Text, Text)>()
