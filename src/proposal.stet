@@ -3,6 +3,7 @@
 import ./disk { Folder, FolderId }
 import ./edits { Edit }
 import ./held { has_same_held_lines, keeps_held_lines }
+import ./merging { can_merge, is_mergeable }
 import ./names { is_selected, mark_named }
 import ./replay { explains, is_explained }
 import ./rules { RulesFile, assignments, rules_in }
@@ -47,6 +48,9 @@ pub type Proposal {
   claim every id, is_inside in @is_named {
     if not is_inside { @after[id] == @before[id] }
   }
+
+  // It can be merged with the proposals for any other folders.
+  claim every board in @tree.boards { is_mergeable(@before, @after, @is_named, board.chain) }
 
   // The tree gets no longer.
   claim @after.sum(file => file.line_count()) <= @before.sum(file => file.line_count())
@@ -95,6 +99,7 @@ pub table Breach        | message: LogLine {
   touches_unread        | "it would edit a file above or in a branch that couldn't be read"
   touches_shared        | "it would edit a file that's used elsewhere too"
   touches_unnamed       | "it would edit a file outside the named folders"
+  cannot_be_merged      | "it could change a board once it's merged with a patch for other folders"
   adds_lines            | "it would make the tree longer"
   misstated             | "its edits aren't the change that it makes"
 }
@@ -127,6 +132,10 @@ pub fn Proposal.check(
   for id, folder in tree.folders {
     if folder.is_shared and after[id] != before[id] { fail Breach.touches_shared }
     if not is_named[id] and after[id] != before[id] { fail Breach.touches_unnamed }
+  }
+
+  if not tree.boards.all(board => can_merge(before, after, is_named, board.chain)) {
+    fail Breach.cannot_be_merged
   }
 
   if line_count(after) > line_count(before) { fail Breach.adds_lines }

@@ -82,6 +82,31 @@ test "an edit or a new file outside the named folders is refused" {
   ) fails :touches_unnamed
 }
 
+test "a value may change at an alias that leads out only if the board has a different one" {
+  (own, is_different) =
+    each(("A = 2\n", true), ("A := 1\n", true), ("A = 1\n", false), ("A = 1 2\n", false))
+  tree = tree_of([("m/a", own), ("n", "A = 1\n"), ("n/old", "-> m/a")])
+  expect propose(tree, [("n", "")], ["m", "n"]) succeeds
+  if is_different {
+    expect propose(tree, [("n", "")], ["n"]) succeeds
+  } else {
+    expect propose(tree, [("n", "")], ["n"]) fails :cannot_be_merged
+  }
+}
+
+test "a line isn't moved across another patch's folder" {
+  tree = tree_of([
+    ("", "A = 2\n"),
+    ("n", "A = 1\n"),
+    ("n/p", "A = 2\n"),
+    ("n/old", "-> m"),
+    ("m/back", "-> n/p"),
+  ])
+  moved = [("n", "A = 2\n"), ("n/p", "")]
+  expect propose(tree, moved) succeeds
+  expect propose(tree, moved, ["n"]) fails :cannot_be_merged
+}
+
 test "a new file is refused if it would add a board, or stop a folder from being one" {
   docs = each("a/docs", "docs")
   tree = tree_of([("a", "A = 1\nA = 1\n"), (docs, "folder")])
