@@ -15,8 +15,10 @@ import ./tree { Tree }
 type Command =
   // print final settings, and where each came from
   | show(dir: cli.File, boards: List<Text>, Build)
-  | propose(dir: cli.File)  // explain which lines could be dropped or moved up
-  | patch(dir: cli.File)    // print the proposal as a patch, to apply in DIR with patch -p1
+  // explain which lines could be dropped or moved up, in all of DIR or just in FOLDERS
+  | propose(dir: cli.File, folders: List<Text>)
+  // print the proposal as a patch, to apply in DIR with patch -p1
+  | patch(dir: cli.File, folders: List<Text>)
 
 Command is cli.Cli
 
@@ -35,7 +37,13 @@ fn Build.overrides(self) -> List<Rule> {
 
 fn Command.dir(self) -> cli.File {
   match self {
-    :show(named, _, _) | :propose(named) | :patch(named) => named
+    :show(named, _, _) | :propose(named, _) | :patch(named, _) => named
+  }
+}
+
+fn Command.names(self) -> List<Text> {
+  match self {
+    :show(_, names, _) | :propose(_, names) | :patch(_, names) => names
   }
 }
 
@@ -49,19 +57,18 @@ data NoSuchBoard { name: Text }
 data Output { bytes: List<u8>, is_complete: Bool = true }
 
 fn output_of(command: Command, tree: Tree) -> Output {
-  match command {
-    :show(_, wanted, build) => {
-      for name in wanted {
-        if not tree.has_board(board => is_selected(board.name, [name])) {
-          fail NoSuchBoard { name }
-        }
-      }
+  names = command.names()
+  for name in names {
+    if not tree.has_board(board => is_selected(board.name, [name])) { fail NoSuchBoard { name } }
+  }
 
-      Listing { text, is_expanded } = show.show(tree, wanted, build.overrides())
+  match command {
+    :show(_, _, build) => {
+      Listing { text, is_expanded } = show.show(tree, names, build.overrides())
       Output { bytes: text.into_bytes(), is_complete: is_expanded }
     }
-    :propose(_) => Output { bytes: report(plan(tree)).into_bytes() }
-    :patch(_) => Output { bytes: patch(plan(tree)) }
+    :propose(_, _) => Output { bytes: report(plan(tree, names)).into_bytes() }
+    :patch(_, _) => Output { bytes: patch(plan(tree, names)) }
   }
 }
 

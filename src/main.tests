@@ -510,3 +510,136 @@ test "a wrong --set is a wrong command line" with scenarios {
     }
   })
 }
+
+const two_makers: [(Str, Str)] = [
+  ("m/a", "MCU = avr\nA = 1\n"),
+  ("m/b", "MCU = avr\nB = 1\n"),
+  ("m2/a", "MCU = arm\n"),
+  ("m2/b", "MCU = arm\n"),
+]
+
+const lifted_to_m = """
+  MCU
+    + m/rules.mk: MCU = avr  (replaces 2 lines below)
+    - m/a/rules.mk:1: MCU = avr  (moves up)
+    - m/b/rules.mk:1: MCU = avr  (moves up)
+
+  """
+
+test "propose edits and counts just the named folder" with scenarios {
+  with_files(two_makers, () => {
+    expect run_command("propose kb m") == CommandResult {
+      stdout: "{lifted_to_m}\n4 lines would become 3, with the same settings for 2 boards.\n",
+    }
+
+    expect run_command("propose kb m/a")
+      == CommandResult { stdout: "Nothing to propose for 1 board in 2 lines.\n" }
+  })
+}
+
+test "a patch for a named folder has paths from the top of the tree" with scenarios {
+  stdout = """
+    --- /dev/null
+    +++ b/m/rules.mk
+    @@ -0,0 +1 @@
+    +MCU = avr
+    --- a/m/a/rules.mk
+    +++ b/m/a/rules.mk
+    @@ -1,2 +1 @@
+    -MCU = avr
+     A = 1
+    --- a/m/b/rules.mk
+    +++ b/m/b/rules.mk
+    @@ -1,2 +1 @@
+    -MCU = avr
+     B = 1
+
+    """
+  with_files(two_makers, () => { expect run_command("patch kb m") == CommandResult { stdout } })
+}
+
+test "named siblings lose what they inherit, but nothing moves up out of them" with scenarios {
+  stdout = """
+    LED
+      - m/a/rules.mk:2: LED = yes  (not needed)
+
+    3 lines would become 2, with the same settings for 2 boards.
+
+    """
+  with_files(
+    [("m", "LED = yes\n"), ("m/a", "MCU = avr\nLED = yes\n"), ("m/b", "MCU = avr\n")],
+    () => {
+      expect run_command("propose kb m/b m/a") == CommandResult { stdout }
+    },
+  )
+}
+
+test "names may repeat or be inside each other, and . is the whole tree" with scenarios {
+  stdout = """
+    MCU
+      + m/rules.mk: MCU = arm  (replaces 3 lines below)
+      + m/a/rules.mk: MCU = avr  (exception)
+      - m/b/rules.mk:1: MCU = arm  (moves up)
+      - m/c/rules.mk:1: MCU = arm  (moves up)
+      - m/d/rules.mk:1: MCU = arm  (moves up)
+
+    4 lines would become 3, with the same settings for 4 boards.
+
+    """
+  arm = "MCU = arm\n"
+  with_files(
+    [("m/a", "A = 1\n"), ("m/b", arm), ("m/c", arm), ("m/d", arm), ("n/a", "MCU = avr\n")],
+    () => {
+      write_file("kb/rules.mk", "MCU = avr\n")
+      expect run_command("propose kb m/b ./m/ m") == CommandResult { stdout }
+      for command in ["propose", "patch"] {
+        expect run_command("{command} kb m .") == run_command("{command} kb")
+      }
+    },
+  )
+}
+
+test "propose lists the holds of just the files that the named boards read" with scenarios {
+  stdout = """
+    MCU
+      - m/p/r1/rules.mk:1: MCU = avr  (not needed)
+
+    3 lines would become 2, with the same settings for 2 boards.
+    m/rules.mk holds LED, SRC.
+    m/p/r2/rules.mk holds DIR, OPT.
+
+    """
+  files = [
+    ("m", "MCU = avr\nLED = yes\nifdef LED\nSRC += led.c\nendif\n"),
+    ("m/p/r1", "MCU = avr\nLED = yes\n"),
+    ("m/p/r2", "OPT = $(DIR)\n"),
+    ("m/q", "MCU = avr\nX = $(Y)\n"),
+  ]
+  with_files(files, () => {
+    expect run_command("propose kb m/p") == CommandResult { stdout }
+  })
+}
+
+test "an unreadable path outside the named folders is still reported" with scenarios {
+  with_files(
+    [("m/a", "MCU = avr\n"), ("m/b", "MCU = avr\n"), ("n/a", "X = $(shell date)\n")],
+    () => {
+      expect run_command("propose kb m") == CommandResult {
+        exit_code: 1,
+        stdout: "{lifted_to_m}\n2 lines would become 1, with the same settings for 2 boards.\n"
+          + "1 path couldn't be read. The files above and below are left as they are.\n",
+        stderr: "settings-tree: can't read n/a/rules.mk: "
+          + "line 1 has a $ that isn't a $(KEY), a $\{KEY} or a $(strip ...)\n",
+      }
+    },
+  )
+}
+
+test "a name with no board is refused, even inside one that has some" with scenarios {
+  with_files(two_makers, () => {
+    for command in ["propose", "patch"] {
+      expect run_command("{command} kb m m/c")
+        == CommandResult { exit_code: 2, stderr: "settings-tree: no board was found at m/c\n" }
+    }
+  })
+}

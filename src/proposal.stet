@@ -176,7 +176,7 @@ fn keeps_boards(tree: Tree, after: [RulesFile]) -> Bool {
   again.boards == tree.boards and again.unknown_boards == tree.unknown_boards
 }
 
-pub fn line_count(files: [RulesFile]) -> Int { files.sum(file => file.line_count()) }
+fn line_count(files: [RulesFile]) -> Int { files.sum(file => file.line_count()) }
 
 fn keeps_files(before: [RulesFile], after: [RulesFile], chain: [FolderId]) -> Bool {
   claim result == is_untouched(before, after, chain)

@@ -1,9 +1,12 @@
 // Explains a proposal to a maintainer, key by key.
-import ./disk { Folder }
+import ./disk { Folder, FolderId }
 import ./edits { Edit }
 import ./held { held_keys }
-import ./proposal { Proposal, line_count }
+import ./names { is_selected }
+import ./proposal { Proposal }
+import ./rules { RulesFile }
 import ./show { line }
+import ./tree { Tree }
 
 pub fn report(proposal: Proposal) -> Text {
   var text = ""
@@ -17,7 +20,7 @@ pub fn report(proposal: Proposal) -> Text {
     text.add("\n")
   }
 
-  text + summary(proposal) + holdings(proposal.tree.folders)
+  text + summary(proposal) + holdings(proposal.tree, proposal.names)
 }
 
 fn path_order(folder: Folder) -> List<Str> { folder.path.split('/').list() }
@@ -36,8 +39,10 @@ fn describe(change: Edit, folders: [Folder]) -> Text {
 
 fn summary(proposal: Proposal) -> Text {
   tree = proposal.tree
-  boards = tree.boards.size.with_noun("board", "boards")
-  (before, after) = (line_count(proposal.before), line_count(proposal.after))
+  boards =
+    tree.boards.count(board => is_selected(board.name, proposal.names)).with_noun("board", "boards")
+  before = named_line_count(proposal.before, proposal.is_named)
+  after = named_line_count(proposal.after, proposal.is_named)
   var text = if proposal.after == proposal.before {
     "Nothing to propose for {boards} in {before.with_noun("line", "lines")}.\n"
   } else {
@@ -52,9 +57,29 @@ fn summary(proposal: Proposal) -> Text {
   text
 }
 
-fn holdings(folders: [Folder]) -> Text {
+fn named_line_count(files: [RulesFile], is_named: [Bool]) -> Int {
+  var count = 0
+  for id, file in files {
+    if is_named[id] { count += file.line_count() }
+  }
+
+  count
+}
+
+// The folders whose files the named boards read, including those whose settings are unknown.
+fn folders_read(tree: Tree, names: [Text]) -> Set<FolderId> {
+  var read = Set<FolderId>()
+  for board in tree.boards + tree.unknown_boards {
+    if is_selected(board.name, names) { read.extend(board.chain) }
+  }
+
+  read
+}
+
+fn holdings(tree: Tree, names: [Text]) -> Text {
   var rows = List<(List<Str>, Text)>()
-  for folder in folders {
+  for id in folders_read(tree, names) {
+    folder = tree.folders[id]
     keys = held_keys(folder.file.statements).keys().sorted()
     if keys.is_empty() { continue }
     rows.push((path_order(folder), line("{folder.file_path()} holds {keys.join(", ")}.")))

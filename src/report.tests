@@ -1,4 +1,5 @@
 // Holds the text that `propose` prints to the text that `patch` prints, on random trees.
+import ./helpers { tree_of }
 import ./patch { patch }
 import ./plan { plan }
 import ./worlds { Lines, Twists, assignments, file_in, world }
@@ -115,4 +116,23 @@ test "a line that moves up is counted by an insertion above it" (
       lift.rule == change.rule and change.place.starts_with(lift.place.trim_suffix("rules.mk"))
     })
   }
+}
+
+test "a named alias counts as a board, and has the holds of the files that it reads, but no lines" {
+  holder = "ifdef A\nendif\n"
+  tree = tree_of([("m", holder), ("m/a", holder), ("n", holder), ("n/old", "-> m/a")])
+  expect report(plan(tree, ["n/old"]))
+    == "Nothing to propose for 1 board in 0 lines.\nm/a/rules.mk holds A.\nn/rules.mk holds A.\n"
+  expect report(plan(tree, ["m"]))
+    == "Nothing to propose for 1 board in 4 lines.\nm/rules.mk holds A.\nm/a/rules.mk holds A.\n"
+}
+
+test "a board whose settings are unknown isn't counted, but the files that it reads are" {
+  tree = tree_of([("m", "include x\n"), ("m/a", "A = $(B)\n"), ("n", "C = $(D)\n")])
+  expect report(plan(tree, ["m/a"])) == """
+    Nothing to propose for 0 boards in 1 line.
+    1 path couldn't be read. The files above and below are left as they are.
+    m/a/rules.mk holds A, B.
+
+    """
 }
