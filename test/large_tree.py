@@ -1,5 +1,5 @@
 #!/usr/bin/env python3
-"""Surveys 20,000 boards, several times as many as QMK has, and applies the proposal."""
+"""Surveys 20,000 boards, several times as many as QMK has, and applies the proposal, whole and by makers."""
 import os
 import random
 import re
@@ -26,8 +26,12 @@ for maker in range(1000):
         Path(f"kb/maker{maker}/clone").symlink_to(f"../maker{maker - 1}/model0")
 
 
-def run(command):
-    return subprocess.check_output([PROGRAM, command, "kb"], text=True, timeout=60)
+def run(command, *names):
+    return subprocess.check_output([PROGRAM, command, "kb", *names], text=True, timeout=60)
+
+
+def apply(patch, *options):
+    subprocess.run(["patch", "-sp1", "--batch", *options], cwd="kb", input=patch, text=True, check=True)
 
 
 def settings():
@@ -39,7 +43,16 @@ summary = run("propose").splitlines()[-1]
 had, has, boards = (int(number.replace(",", "")) for number in re.findall(r"\d[\d,]*", summary))
 assert had == 320_001 and has < had / 5 and boards == 20_400, summary
 
-subprocess.run(["patch", "-sp1", "--batch"], cwd="kb", input=run("patch"), text=True, check=True)
+# Each clone leads from an odd maker's folder to an even one's.
+halves = [run("patch", *(f"maker{maker}" for maker in range(first, 1000, 2))) for first in [0, 1]]
+whole = run("patch")
+for patch in halves:
+    apply(patch)
+assert all(halves) and settings() == before
+for patch in halves:
+    apply(patch, "-R")
+
+apply(whole)
 assert settings() == before
 assert sum(len(Path(folder, "rules.mk").read_text().splitlines())
            for folder, _, names in os.walk("kb") if "rules.mk" in names) == has
