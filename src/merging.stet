@@ -1,5 +1,7 @@
 // When patches for different folders can be merged. Through an alias, a board may read files from
 // several of them, and each patch has to be right whether or not the others are applied.
+part proofs/merging
+
 import ./disk { FolderId }
 import ./rules { Rule, RulesFile, assignments, rules_in }
 import ./settings { Setting, Value, final_value, keeps_values, resolve, value_in }
@@ -93,6 +95,20 @@ fn keeps_passed_values(
   has = assignments(statements_along(before, chain[..start]))
     + assignments(statements_along(after, chain[start..end]))
   free = overridden_keys(resolve(had), resolve(assignments(statements_along(before, chain))))
+  prove every key: Text {
+    every given: List<Rule> {
+      if not free.has(key) {
+        final_value(given + had.filter(rule => not free.has(rule.key)), key)
+            == final_value(given + had, key)
+          and final_value(given + has.filter(rule => not free.has(rule.key)), key)
+            == final_value(given + has, key)
+      }
+    }
+  } by {
+    other_keys_play_no_part(given, had, free, key)
+    other_keys_play_no_part(given, has, free, key)
+  }
+
   keeps_values(
     had.filter(rule => not free.has(rule.key)),
     has.filter(rule => not free.has(rule.key)),
