@@ -53,9 +53,9 @@ proof fn merges_from(mix: Mix, chain: [FolderId], start: Int, given: [Rule], key
     merges_from(mix, chain, end, [], key)
     reads_alike(mix.merged, owner.after, chain[start..end])
     reads_in_turn(mix.merged, chain[start..end], chain[end..])
-    prove chain[start..end] + chain[end..] == chain[start..]
-    prove stands_alone(mix.before, owner.after, chain, start, end)
 
+    // Either the stretch passes on the same value, or the merged files below it replace any value.
+    prove stands_alone(mix.before, owner.after, chain, start, end)
     had = rules_along(mix.before, chain[..end])
     has = rules_along(mix.before, chain[..start]) + rules_along(owner.after, chain[start..end])
     below = rules_along(mix.merged, chain[end..])
@@ -67,8 +67,6 @@ proof fn merges_from(mix: Mix, chain: [FolderId], start: Int, given: [Rule], key
     reads_alike(mix.merged, mix.before, [chain[start]])
     reads_in_turn(mix.merged, [chain[start]], chain[start + 1..])
     reads_in_turn(mix.before, chain[..start], [chain[start]])
-    prove [chain[start]] + chain[start + 1..] == chain[start..]
-    prove chain[..start] + [chain[start]] == chain[..start + 1]
   }
 }
 
@@ -97,8 +95,6 @@ proof fn reads_alike(one: [RulesFile], other: [RulesFile], chain: [FolderId]) {
 
 proof fn reads_in_turn(files: [RulesFile], upper: [FolderId], lower: [FolderId]) {
   claim rules_along(files, upper + lower) == rules_along(files, upper) + rules_along(files, lower)
-
-  prove read_along(files, upper + lower) == read_along(files, upper) + read_along(files, lower)
 
   rules_in_turn(read_along(files, upper), read_along(files, lower))
 }
