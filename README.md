@@ -24,7 +24,8 @@ from:
       BOOTLOADER = caterina  (budget/rules.mk:1)
       MCU = RP2040  (acme/slab/rules.mk:1)
 
-`propose DIR` explains the proposal. Here `acme/slab` keeps its own `MCU`, since its alias needs it:
+`propose DIR [FOLDERS...]` explains the proposal. Here `acme/slab` keeps its own `MCU`, since its
+alias needs it:
 
     $ tmp/main propose example
     AUDIO_ENABLE
@@ -48,8 +49,8 @@ line with a bare `#` if there's no comment, so that an editor won't trim it.
 
 Nor does `A := x` stand in for `A = x`, since make treats a keymap's `A += $(B)` differently after each.
 
-`patch DIR` prints the same proposal for `patch -p1` or `git apply -p1`. Apply all of it, since
-its edits depend on each other, and add `--binary` to `patch` if any file has CR LF line endings.
+`patch DIR [FOLDERS...]` prints the same proposal for `patch -p1` or `git apply -p1`. Apply all of it,
+since its edits depend on each other, and add `--binary` to `patch` if any file has CR LF line endings.
 
     $ cp -a example tmp/tidied
     $ tmp/main patch tmp/tidied > tmp/proposal.patch
@@ -59,11 +60,45 @@ its edits depend on each other, and add `--binary` to `patch` if any file has CR
 |-|-|
 | 0 | The whole tree was read. |
 | 1 | Standard error lists what couldn't be read, or `show` says that a board can't be expanded. The output covers the rest. |
-| 2 | The command line is wrong, the top folder can't be read, or a named board wasn't found. |
+| 2 | The command line is wrong, the top folder can't be read, or a name has no board at or below it. |
 | 3 | The output couldn't be written. |
 | 141 | The reader of the output went away, as `head` does. |
 
 A tree of 20,000 boards and 320,000 lines takes about 3 seconds and 430 MB.
+
+## A patch for each maker
+Name folders after the tree, as for `show`, and only the files at or below them are edited or created.
+A line that repeats one from higher up is still dropped, but nothing moves up out of those folders:
+
+    $ tmp/main propose example acme/pad glow/mini
+    NKRO_ENABLE
+      + acme/pad/rules.mk: NKRO_ENABLE = yes  (replaces 2 lines below)
+      - acme/pad/rev1/rules.mk:1: NKRO_ENABLE = yes  (moves up)
+      - acme/pad/rev2/rules.mk:2: NKRO_ENABLE = yes  (moves up)
+    …
+    11 lines would become 9, with the same settings for 3 boards.
+    glow/mini/rules.mk holds OLED_ENABLE, SRC.
+
+The totals count just those files and boards, and the `holds` lines are for the files that those boards
+read. What can't be read is still reported, wherever it is in the tree.
+
+Paths start from the top of the tree, so every patch is applied there. Patches for folders that don't
+overlap can be merged in any order, and any can be left out, so long as they were all made from the
+same tree:
+
+    $ tmp/main patch example acme/pad > tmp/pad.patch
+    $ tmp/main patch example acme/tenkey glow > tmp/others.patch
+    $ cp -a example tmp/merged
+    $ patch -d tmp/merged -p1 < tmp/others.patch
+    $ patch -d tmp/merged -p1 < tmp/pad.patch
+
+**Use `patch example acme`, and don't survey one maker's folder with `patch example/acme`.** That can't
+see the files above the folder, or the aliases that lead into it. Here it would move the `MCU` out of
+`acme/slab`, and `budget/slab_clone` would lose it.
+
+What an alias leads to is edited only in the patch that names its real path. And a line may stay in a
+folder that has an alias, if another maker's patch could come to rely on it. A proposal for the whole
+tree finds what's left once the patches are in.
 
 ## Conditions and references
 A file may have `ifeq`, `ifneq`, `ifdef`, `ifndef`, `else` and `endif`, and may refer to a key by
@@ -106,8 +141,8 @@ tidied as usual, and `propose` ends by listing what each file holds.
   spells out the path, as in `include keyboards/acme/rules.mk`, and not if it goes through a variable
   or another file. A path around a loop of aliases isn't a board.
 - A hard link or a mount in `DIR` counts as inside it, and is read, whatever other names it has.
-- Links from outside `DIR`, or in `keymaps`, aren't seen and get no warning. So survey the whole
-  tree, and not one maker's folder, before you apply a patch.
+- Links from outside `DIR`, or in `keymaps`, aren't seen and get no warning. So give the whole
+  tree as `DIR`, and name a maker's folder after it.
 
 ## What's proved, checked and tested
 Apart from the two on which files are touched, the proofs start from the folders, links and text that
@@ -142,6 +177,10 @@ and it would panic, printing no proposal, if they failed. It's proved that in wh
 - no folder becomes a board or stops being one;
 - no file changes above an unreadable branch, or for a board below an unreadable file;
 - no file that was found to have two names, or to be included, is changed or created;
+- no file outside the named folders is changed or created. Matching a name to a path is only tested;
+- when any of the proposals for folders that don't overlap are merged, each key that isn't held still
+  has the same value for every board, whatever the build gave it beforehand. That held keys and the
+  list of boards stay the same in such a mix is only tested;
 - the total number of lines doesn't go up;
 - each removal that `propose` lists names a line that has that rule, the listed edits turn each
   file's statements into those of the text that `patch` aims for, and a file with no edit doesn't
@@ -159,9 +198,12 @@ and it would panic, printing no proposal, if they failed. It's proved that in wh
 - That make follows conditions and references as the survey does. On random trees that have them, in
   several random builds each, `show` has to print what make stores and name only lines that make
   followed, and the patch has to change no board. Awkward conditions are compared with make too.
+- That patches for named folders merge. On random trees with aliases between makers, every mix of up
+  to three patches is applied, and has to leave the same boards, with the same values from make.
 - Printing. On random trees, the files and lines that `show` prints are compared with a plain model,
   and the edits, line numbers and totals that `propose` prints are compared with what `patch` prints.
-- The reason that's given for each edit, what becomes of comments, and the `holds` lines.
+- The reason that's given for each edit, what becomes of comments, the `holds` lines, and the totals
+  for named folders.
 - That a held key's lines stay put in every folder on the path, even where moving one would leave
   each board's lines in the same order, and that holding a key costs no savings on other keys.
 - That the planner passes its check, and finds the savings. Its search for where to put lines is
