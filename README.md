@@ -145,46 +145,43 @@ tidied as usual, and `propose` ends by listing what each file holds.
   tree as `DIR`, and name a maker's folder after it.
 
 ## What's proved, checked and tested
-Apart from the two on which files are touched, the proofs start from the folders, links and text that
-were read from the disk, and stop before anything is printed.
+The proofs about boards and proposals start from what was read from the disk, and stop before anything
+is printed. So reading the disk is only tested, and so is the text of `show`, `propose` and `patch`.
 
 **Proved**
-- Every board and every unreadable branch among those folders is found, by whatever aliases it's
-  reached. No board is made up, and one below an unreadable file gets no settings. A board here is a
-  chain of folders, so its name is only tested, as is listing two aliases that share a chain.
-- Each assignment or condition is what the lines at its line number say. None is skipped or put out
-  of order. Reading a single statement or comment is only tested, as is that conditions balance.
-- However a board's conditions come out, just the lines in the branches that they choose are followed,
-  each under the line that begins its branch. No line counts for a key that `--set` gives. Whether a
-  condition is met is only tested.
-- A board's settings are what `=`, `:=`, `+=` and `?=` make of the lines that were followed, with no
-  key missing or added. Each value names just the files and lines that count. Unless one of those has
-  a `$`, they add up to exactly that value. What a `$` expands to, and when, is only tested, as is
-  which boards can't be expanded.
 - The program only reads files. It never writes one.
-- It reads no file's contents outside `DIR`, and lists no folder there. It opens just the folder that
-  the command line names, and reads only through Stet's `io.Folder`, which is trusted to follow no link
-  and never to leave that folder. Elsewhere it only asks what kind of thing a path leads to, and where.
+- It reads no file and lists no folder outside `DIR`. Out there, it only asks where a path leads, and
+  to what kind of thing. This trusts Stet's `io.Folder` to follow no link and never to leave `DIR`.
+- Every board and every unreadable branch is found, through any aliases. No board is made up, and one
+  below an unreadable file gets no settings. Boards' names are only tested, as is that an alias beside
+  its target is listed as a board of its own.
+- In a file that's readable, no assignment or condition is skipped, put out of order or given the wrong
+  line number. What each line means is only tested, as is which files count as unreadable.
+- Just the lines in the branches taken are followed, each under the line that begins its branch. No
+  line counts for a key that `--set` gives. Whether a condition is met is only tested.
+- A board's settings are what `=`, `:=`, `+=` and `?=` make of those lines, with no key missing or
+  added. Each value names just the lines that count, and they add up to exactly that value unless one
+  has a `$`. What a `$` expands to, and when, is only tested, as is which boards can't be expanded.
 
-**Checked on every run.** The planner isn't proved. Its edited files are parsed again and checked,
-and it would panic, printing no proposal, if they failed. It's proved that in whatever passes:
-- every board, by every alias, has the same conditions and the same lines for its held keys, in the
-  same order. Each other key has the same value as before, as the survey reads it, byte for byte and
-  of the same kind, whatever the build gave it beforehand;
-- so in a model of make, no build of any board changes, whatever it gives to any keys on the command
-  line or beforehand. The model allows any way of expanding a text that depends only on the keys that
-  the board's files refer to or test. Finding those keys in a text is only tested;
-- no folder becomes a board or stops being one;
-- no file changes above an unreadable branch, or for a board below an unreadable file;
-- no file that was found to have two names, or to be included, is changed or created;
-- no file outside the named folders is changed or created. Matching a name to a path is only tested;
-- when any of the proposals for folders that don't overlap are merged, each key that isn't held still
-  has the same value for every board, whatever the build gave it beforehand. That held keys and the
-  list of boards stay the same in such a mix is only tested;
-- the total number of lines doesn't go up;
-- each removal that `propose` lists names a line that has that rule, the listed edits turn each
-  file's statements into those of the text that `patch` aims for, and a file with no edit doesn't
-  change.
+**Checked on every run.** The code that plans a proposal isn't proved. Instead, each proposal is
+checked before it's printed, and if it failed, the program would panic and print none. It's proved
+that a proposal that passes keeps the rules below.
+
+They cover the files on each board's path, by every alias, but not a file that a board includes. That
+one is protected only if the survey noticed the include (see Limits).
+- Every board keeps its conditions and its lines for held keys, in the same order. Each other key keeps
+  its value, byte for byte and of the same kind, whatever the build gave it beforehand.
+- So in a model of make, no build of a board changes, whatever values it gives on the command line or
+  beforehand, so long as they have no `$`. Finding the keys that a line refers to is only tested.
+- No folder becomes a board or stops being one.
+- No file changes above an unreadable branch, or on the path of a board below an unreadable file.
+- No file that was found to have two names, or to be included, is changed or created.
+- No file outside the named folders is changed or created. Matching a name to a path is only tested.
+- In any mix of proposals for folders that don't overlap, each key that isn't held keeps its value for
+  every board. That held keys and the list of boards survive a mix is only tested.
+- The total number of lines doesn't go up.
+- The edits listed for `propose` are just the changes to assignments that `patch` is to make. Each
+  removal names the right line, and a file with no edit doesn't change.
 
 **Only tested**
 - Reading the disk: listing folders, following links, and noticing shared, included and unreadable
@@ -206,5 +203,5 @@ and it would panic, printing no proposal, if they failed. It's proved that in wh
   for named folders.
 - That a held key's lines stay put in every folder on the path, even where moving one would leave
   each board's lines in the same order, and that holding a key costs no savings on other keys.
-- That the planner passes its check, and finds the savings. Its search for where to put lines is
+- That proposals pass their check, and find the savings. The search for where to put lines is
   compared with brute force on small trees, and on random trees a second survey has nothing to propose.
