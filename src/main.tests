@@ -643,3 +643,54 @@ test "a name with no board is refused, even inside one that has some" with scena
     }
   })
 }
+
+const two_avr_boards: [(Str, Str)] = [("m/a", "MCU = avr\n"), ("m/b", "MCU = avr\n")]
+
+test "a file that a post_rules.mk includes isn't edited" with scenarios {
+  with_files(two_avr_boards, () => {
+    write_file("kb/x/c/rules.mk", "B = 1\n")
+    write_file("kb/x/c/post_rules.mk", "include kb/m/a/rules.mk\n")
+    expect run_command("propose kb")
+      == CommandResult { stdout: "Nothing to propose for 3 boards in 3 lines.\n" }
+  })
+}
+
+test "a file that a keymap includes isn't edited, though its siblings are" with scenarios {
+  stdout = """
+    --- /dev/null
+    +++ b/m/rules.mk
+    @@ -0,0 +1 @@
+    +MCU = avr
+    --- a/m/b/rules.mk
+    +++ b/m/b/rules.mk
+    @@ -1 +0,0 @@
+    -MCU = avr
+    --- a/m/d/rules.mk
+    +++ b/m/d/rules.mk
+    @@ -1 +0,0 @@
+    -MCU = avr
+
+    """
+  with_files(two_avr_boards, () => {
+    write_file("kb/m/d/rules.mk", "MCU = avr\n")
+    write_file("kb/x/c/rules.mk", "B = 1\n")
+    write_file(
+      "kb/x/c/keymaps/default/rules.mk",
+      "include kb/m/a/rules.mk\nSRC += $(wildcard *.c)\n",
+    )
+    expect run_command("patch kb m") == CommandResult { stdout }
+  })
+}
+
+test "a file that's included by way of a common.mk isn't edited" with scenarios {
+  with_files(two_avr_boards, () => {
+    write_file("kb/x/c/rules.mk", "include kb/x/common.mk\n")
+    write_file("kb/x/common.mk", "include kb/m/a/rules.mk\n")
+    expect run_command("propose kb") == CommandResult {
+      exit_code: 1,
+      stdout: "Nothing to propose for 2 boards in 2 lines.\n"
+        + "1 path couldn't be read. The files above and below are left as they are.\n",
+      stderr: "settings-tree: can't read x/c/rules.mk: line 1 isn't a plain assignment\n",
+    }
+  })
+}
