@@ -1,9 +1,8 @@
 # Notes
 
 ## Open questions
-- Does naming an alias, as in `patch example budget/slab_clone`, name the folder that it leads to?
-  It's taken not to. Its boards are counted, but its files belong to the maker who really has them,
-  and are edited only if that path is named. Otherwise two makers' patches could edit the same file.
+- If a `post_rules.mk` can't be opened, may the files in the folders below it still be edited? They're
+  taken to be editable, as beside a broken link, since those boards' settings are known and are kept.
 
 ## Rules that must always hold
 1. After the whole proposal is applied, make gives every board the values that it had, byte for
@@ -11,7 +10,7 @@
    includes the boards that are reached through aliases, and holds whatever plain values a build
    gives to any keys, on make's command line or beforehand.
 2. Nothing is lifted above a branch that couldn't be read. No file above it changes at all, and
-   nor does any that's below an unreadable file or that one is seen to include.
+   nor does any that's below an unreadable `rules.mk`.
 3. A proposal never makes the tree longer.
 4. The settings that I'm shown are the ones that make gives the board with the same `--set` values,
    and each value names the line that it came from. No line in a branch that wasn't taken is named.
@@ -21,6 +20,8 @@
 7. A patch for named folders changes no file outside them.
 8. Patches made from the same tree, for folders that don't overlap, can be merged in any order, and
    any of them can be left out. Rules 1 to 3 hold for whichever are merged.
+9. A `rules.mk` is neither edited nor created if its path is spelled out in an unreadable `rules.mk`,
+   or in a `.mk` file that isn't surveyed for settings.
 
 ## Other rules
 Boards
@@ -38,6 +39,11 @@ Reading
 - A settings file is a `rules.mk`, as QMK keeps them, with `=`, `:=`, `+=` and `?=` lines. Other
   kinds, such as `config.h` and `info.json`, aren't surveyed.
 - Hidden folders and folders named `keymaps` aren't surveyed.
+- Every other file whose name ends in `.mk`, and every one at any depth in `keymaps`, is searched for
+  the paths of `rules.mk` files. It adds no boards, settings, counted lines or messages. Hidden files
+  are searched, but not hidden folders, links, pipes or devices.
+- If such a file can't be opened, or `keymaps` or a folder in it can't be listed, that's an unreadable
+  branch. The boards' settings are still shown.
 - A value or a condition may have `$(KEY)`, `${KEY}` and `$(strip …)`. The conditions are
   `ifeq (a,b)`, `ifneq (a,b)`, `ifdef KEY` and `ifndef KEY`, with `else` (alone, or before another
   condition) and `endif`. They may be nested and indented, and all mean what they do to GNU make 4.3,
@@ -92,9 +98,9 @@ Proposing
   may be what makes its folder a board.
 - A `rules.mk` that's a link, or has a second name of any kind in a surveyed folder, is never edited.
   Nor is one created where a broken link in such a folder would lead to it.
-- A `rules.mk` is neither edited nor created if an unreadable one names it, as an include does. Any
-  path that ends in `/rules.mk` counts, even in a comment. Each of its endings is tried from the top
-  and from every folder down to the unreadable file, so more may be held back than was meant.
+- For rule 9, any path that ends in `/rules.mk` counts, even in a comment, and so does a bare
+  `rules.mk` in an include. Each of its endings is tried from the folder above the tree, from the top
+  and from every folder down to the file that has it, so more may be held back than was meant.
 - If an alias leads to a folder from a different parent, lines are dropped and lifted within that
   folder, but the planner doesn't lift them out of it or add exceptions to it for a parent's sake. So
   with such aliases, or with shared files, the proposal is safe but may not be the shortest.
@@ -107,7 +113,7 @@ Proposing
 
 Proposing for named folders
 - A file is in a named folder if its real path is, with no alias on the way. A board is in one if its
-  name is, as for `show`.
+  name is, as for `show`. So naming an alias doesn't name the folder that it leads to.
 - Every board in the tree keeps its settings, including one that enters a named folder by an alias.
   So a file that the `holds` lines leave out may still hold a key there.
 - An alias may lead out of the named folders, to files that another patch edits. That patch may drop

@@ -137,9 +137,12 @@ tidied as usual, and `propose` ends by listing what each file holds.
 - **If the build's own value for a key has a `$`, it may read any key, and isn't protected.** With
   `make 'A=$(B)'`, a condition on `A` reads `B`, whose lines may have moved since no file holds it.
 - **A board that the survey can't follow isn't always protected.** A folder that can't be listed, or
-  isn't surveyed, may hide a link to anywhere. An include is noticed only if an unreadable `rules.mk`
-  spells out the path, as in `include keyboards/acme/rules.mk`, and not if it goes through a variable
-  or another file. A path around a loop of aliases isn't a board.
+  isn't surveyed, may hide a link to anywhere. A path around a loop of aliases isn't a board.
+- **An include is noticed only if a `.mk` file spells out the path,** as in
+  `include keyboards/acme/rules.mk`. That may be a `rules.mk`, a `post_rules.mk`, a keymap's file or any
+  other, and the file that it names is then neither edited nor created. An include isn't noticed if it
+  goes through a variable or a wildcard, or is in any other kind of file, such as a `Makefile`. Nor is
+  one in a hidden folder, or in a file that only a link leads to.
 - A hard link or a mount in `DIR` counts as inside it, and is read, whatever other names it has.
 - Links from outside `DIR`, or in `keymaps`, aren't seen and get no warning. So give the whole
   tree as `DIR`, and name a maker's folder after it.

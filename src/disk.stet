@@ -39,8 +39,16 @@ pub fn join(folder: Str, name: Str) -> Text {
 
 pub fn Folder.file_path(self) -> Text { join(@path, rules.file_name) }
 
+fn is_hidden(name: Str) -> Bool { name.starts_with(".") }
+
 // A keymap's rules.mk goes on top of a finished board, so it isn't a level of the tree.
-fn is_skipped(name: Str) -> Bool { name.starts_with(".") or name == "keymaps" }
+fn is_skipped(name: Str) -> Bool { is_hidden(name) or name == "keymaps" }
+
+// Whether it's a settings file or a level of the tree.
+fn is_surveyed(entry: io.Entry) -> Bool {
+  is_rules = entry.name == rules.file_name
+  if entry.stat.kind is :folder { not is_rules and not is_skipped(entry.name) } else { is_rules }
+}
 
 // A device and an inode, which are the same by whatever name a file or folder is reached.
 type Identity = (Int, Int)
@@ -96,6 +104,7 @@ fn Scan.read_folder(edit self, id: FolderId) {
       _ = @used_elsewhere.add(identity(entry.stat))
     }
 
+    if not is_surveyed(entry) { @search_for_includes(id, copy @folders[id].path, entry) }
     if is_skipped(entry.name) { continue }
 
     if entry.name == rules.file_name {
@@ -136,20 +145,32 @@ fn Scan.parse(edit self, id: FolderId, contents: [u8]) -> RulesFile {
     text = contents.utf8() else fail @root.error(@folders[id].file_path(), :not_utf8)
     RulesFile.parse(text)
   } catch e {
-    @reserve_included(id, system.decode_file_name(contents))
+    @reserve_included(copy @folders[id].path, contents)
     fail e
   }
 }
 
-// An include may start from the top of the tree, or from any folder down to the file's own.
-fn Scan.reserve_included(edit self, id: FolderId, text: Str) {
-  names = @folders[id].path.split('/').map(name => "{name}")
-  for folder in includes.named_folders(text) {
-    for depth in 0..=names.size {
-      path = "{@top_path.display()}/{names[..depth].join("/")}/{folder}"
+// A build reads other makefiles too, so what they include is held back. The entry is in `parent`,
+// at any depth below the surveyed folder `id`. No link is followed.
+fn Scan.search_for_includes(edit self, id: FolderId, parent: Str, entry: io.Entry) {
+  path = join(parent, entry.name)
+  {
+    if entry.stat.kind is :file and entry.name.ends_with(".mk") {
+      @reserve_included(parent, @root.read(path))
+    } else if entry.stat.kind is :folder and not is_hidden(entry.name) {
+      for inner in @root.list(path) { @search_for_includes(id, path, inner) }
+    }
+  } catch e {
+    @note(id, path, "{e.reason}")
+  }
+}
 
+// Holds back each rules.mk that's named by a makefile in the folder `holder`.
+fn Scan.reserve_included(edit self, holder: Str, contents: [u8]) {
+  for folder in includes.named_folders(system.decode_file_name(contents)) {
+    for start in includes.starts(@top_path.display(), holder) {
       // Most of these lead nowhere, since only one of them is what the build means.
-      found = io.stat(system.any_path(path)) catch _ { continue }
+      found = io.stat(system.any_path("{start}/{folder}")) catch _ { continue }
       if found is some(stat) { _ = @used_elsewhere.add(identity(stat)) }
     }
   }

@@ -176,3 +176,58 @@ test "what a file outside the tree holds makes no difference, however it's reach
   for folder in ["private", "kb2"] { Fs.write_file("{folder}/rules.mk", "not a rule\n") }
   expect scan("kb") == folders
 }
+
+fn shared_paths() -> List<Text> {
+  scan("kb").filter(folder => folder.is_shared).map(folder => folder.path)
+}
+
+const includes_b = "include kb/b/rules.mk\n"
+
+test "only a .mk file is searched for includes, and not in a hidden folder or through a link" {
+  write("a/keyboard.json", "")
+  write("b/rules.mk", "A = 1\n")
+  for path in ["a/Makefile", "a/x.mk.old", "a/.old/x.mk", "a/keymaps/.old/x.mk", ".wip/x.mk"] {
+    write(path, includes_b)
+  }
+
+  link("kb/a/post_rules.mk", "../.wip/x.mk")
+  link("kb/a/keymaps/rules.mk", "../../.wip/x.mk")
+  link("kb/a/keymaps/wip", "../../.wip")
+  link("kb/a/keymaps/broken.mk", "nothing")
+  link("kb/b/keymaps", "../.wip")
+  expect shared_paths() == [] and problems() == []
+
+  write(each("a/.mk", "a/keymaps/x/y/z.mk", "a/rules.mk/x.mk"), includes_b)
+  expect shared_paths() == ["b"]
+}
+
+test "whatever another makefile has in it, it changes nothing else" (contents: List<u8>) {
+  write("a/rules.mk", "A = 1\n")
+  folders = scan("kb")
+  for path in ["a/post_rules.mk", "a/keymaps/default/rules.mk"] {
+    Fs.write_file("kb/{path}", contents + "\ninclude a\u{0}b/rules.mk\n".bytes)
+  }
+
+  expect scan("kb").map(folder => Folder { ..folder, is_shared: false }) == folders
+}
+
+test "a makefile or a keymap that's denied is a problem, and the rest is still read" {
+  write("a/rules.mk", "A = 1\n")
+  write("a/post_rules.mk", "")
+  write("a/keymaps/default/rules.mk", "")
+  write("a/keymaps/via/rules.mk", includes_b)
+  write("b/rules.mk", "A = 1\n")
+  denied = each("a/post_rules.mk", "a/keymaps/default/rules.mk", "a/keymaps/default", "a/keymaps")
+  file_details.chmod(system.any_path("kb/{denied}"), 0)
+  expect problems() == ["{denied}: access is denied"]
+  expect scan("kb").map(folder => (folder.file_state, folder.problems.size))
+    == [(:absent, 0), (:parsed, 1), (:parsed, 0)]
+  expect shared_paths() == if denied == "a/keymaps" { [] } else { ["b"] }
+}
+
+test "the top's own file is known by the tree's real name, or the one that it was given by" {
+  Fs.write_file("work/readme.md", "")
+  link("work/boards", "../kb")
+  write("a/post_rules.mk", "include {each("kb", "boards", "/here/kb")}/rules.mk\n")
+  expect scan("work/boards")[top].is_shared
+}

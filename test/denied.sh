@@ -60,6 +60,24 @@ for denial in '000 acme/secret' '400 acme/secret' '100 acme/secret' '000 acme/se
   printf 'acme/secret/v1\n  MCU = avr  (acme/secret/v1/rules.mk:1)\n' | diff - output
 done
 
+# A makefile that can't be searched for includes holds back what's above it, but hides no settings.
+for path in post_rules.mk keymaps keymaps/default keymaps/default/rules.mk; do
+  make_tree
+  mkdir -p kb/acme/slab/keymaps/default
+  touch kb/acme/slab/post_rules.mk kb/acme/slab/keymaps/default/rules.mk
+  rm -r kb/acme/secret
+  survey 0 show
+  mv output settings
+
+  chmod 0 "kb/acme/slab/$path"
+  survey 1 show
+  diff settings output
+  survey 1 propose
+  echo "settings-tree: can't read acme/slab/$path: access is denied" | diff - errors
+  diff proposal output
+  chmod 700 "kb/acme/slab/$path"
+done
+
 # An alias of the denied folder, or of one in it, holds back the folders above the link too.
 for target in secret secret/v1; do
   for mode in 000 100; do

@@ -22,6 +22,9 @@ ln -s "$(printf 'not\377utf8')" kb/acme/to_odd_name
 # Opening a pipe would hang, and following a loop would never end.
 mkfifo kb/piped/rules.mk
 ln -s .. kb/piped/loop
+mkdir kb/piped/keymaps
+mkfifo kb/piped/post_rules.mk kb/piped/keymaps/rules.mk
+ln -s . kb/piped/keymaps/loop
 
 snapshot > disk.before
 code=0
