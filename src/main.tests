@@ -694,3 +694,21 @@ test "a file that's included by way of a common.mk isn't edited" with scenarios 
     }
   })
 }
+
+test "an included file isn't edited if its path has punctuation" with scenarios {
+  with_files([("m/slab", "MCU = avr\n")], () => {
+    var text = ""
+    for name in ["pad(v2)", "bob's", "pad,v2", "pad=2", `pad{2}`, `pad"2`, "my pad", "pad#2"] {
+      write_file("kb/m/{name}/rules.mk", "MCU = avr\n")
+      text.add("include kb/m/{name.replace(" ", `\ `).replace("#", `\#`)}/rules.mk\n")
+    }
+
+    write_file("kb/x/c/rules.mk", text)
+    expect run_command("propose kb") == CommandResult {
+      exit_code: 1,
+      stdout: "Nothing to propose for 9 boards in 9 lines.\n"
+        + "1 path couldn't be read. The files above and below are left as they are.\n",
+      stderr: "settings-tree: can't read x/c/rules.mk: line 1 isn't a plain assignment\n",
+    }
+  })
+}
