@@ -21,7 +21,7 @@
 8. Patches made from the same tree, for folders that don't overlap, can be merged in any order, and
    any of them can be left out. Rules 1 to 3 hold for whichever are merged.
 9. A `rules.mk` is neither edited nor created if its path is spelled out in an unreadable `rules.mk`,
-   or in a `.mk` file that isn't surveyed for settings.
+   or in a `.mk` file that isn't surveyed for settings, whatever its folders are called.
 
 ## Other rules
 Boards
@@ -101,6 +101,9 @@ Proposing
 - For rule 9, any path that ends in `/rules.mk` counts, even in a comment, and so does a bare
   `rules.mk` in an include. Each of its endings is tried from the folder above the tree, from the top
   and from every folder down to the file that has it, so more may be held back than was meant.
+- Such a path may begin after a space or any punctuation but `.`, `-` and `_`, and may have any of those
+  in it. It's tried as it's written, and with make's escapes undone, as in `my\ pad`, `pad\#2`, `pad$$2`
+  and `pad\[2\]`.
 - If an alias leads to a folder from a different parent, lines are dropped and lifted within that
   folder, but the planner doesn't lift them out of it or add exceptions to it for a parent's sake. So
   with such aliases, or with shared files, the proposal is safe but may not be the shortest.

@@ -167,13 +167,15 @@ fn Scan.search_for_includes(edit self, id: FolderId, parent: Str, entry: io.Entr
 
 // Holds back each rules.mk that's named by a makefile in the folder `holder`.
 fn Scan.reserve_included(edit self, holder: Str, contents: [u8]) {
-  for folder in includes.named_folders(system.decode_file_name(contents)) {
-    for start in includes.starts(@top_path.display(), holder) {
-      // Most of these lead nowhere, since only one of them is what the build means.
-      found = io.stat(system.any_path("{start}/{folder}")) catch _ { continue }
-      if found is some(stat) { _ = @used_elsewhere.add(identity(stat)) }
-    }
-  }
+  starts = includes.starts(@top_path.display(), holder)
+  named = includes.named_folders(system.decode_file_name(contents), starts, path => folder_at(path))
+  @used_elsewhere.add_all(named)
+}
+
+// Most of the paths that are tried lead nowhere, since only one of them is what the build means.
+fn folder_at(path: Str) -> Identity? {
+  found = io.stat(system.any_path(path)) catch _ { return none }
+  if found is some(stat) and stat.kind is :folder { identity(stat) } else { none }
 }
 
 // Contents are only ever read through `root`, which follows no link. So a planted link can't make

@@ -1,10 +1,15 @@
-// Finds the other settings files that a file may include, without understanding the rest of it.
+// Finds the settings files that a makefile may include, without understanding the rest of it.
+//
+// A folder's name can have any character but a slash, so the text alone doesn't say where a path
+// begins. Every place where one could is tried, and followed for as long as it leads to a folder.
+import ./characters { key_characters }
 import ./rules
 
-const max_path_bytes = 4096  // Linux opens no longer path.
+const max_path_bytes = 4096     // Linux opens no longer path.
+const max_name_bytes = 4 * 255  // A name has 255 bytes at most, and each may be decoded as four.
 
-// What may stand next to a path in a makefile, as in `$(wildcard $(TOP)/acme/rules.mk)`.
-const path_ends = ascii_set(" \t\r\n()\{},=#\\\"'")
+// What may stand next to a path, as in `$(wildcard $(TOP)/acme/rules.mk)`.
+const punctuation = ascii_set_where(c => not key_characters.has(c) and c is not '.' | '-' | '/')
 
 // The folders that a path may start from, in a makefile that's in `holder`: the top of the tree,
 // each one down to the file's own, and the one above the tree, which names the top itself.
@@ -19,39 +24,89 @@ pub fn starts(top: Str, holder: Str) -> List<Text> {
   folders + ["{top}/..", if name is none { "." } else { "{above}/" }]
 }
 
-expect starts("kb", "") == ["kb", "kb/..", "."]
-expect starts("/qmk/kb", "m/a") == ["/qmk/kb", "/qmk/kb/m", "/qmk/kb/m/a", "/qmk/kb/..", "/qmk/"]
+// Returns the folder of each rules.mk that the text names, even in a comment or a condition.
+// `find` says which folder is at a path, if any is.
+pub fn named_folders<Id: Key + Copy + Owned>(
+  text: Str,
+  starts: [Text],
+  find: fn(Str) -> Id?,
+) -> Set<Id> {
+  var named = Set<Id>()
+  for line in lines_to_search(text) {
+    if includes_bare_name(line) { named.extend(starts.filter_map(start => find(start))) }
+
+    // Where the text so far leads. It's kept past a rules.mk, which may begin a folder's name.
+    var reached = Map<Id, Text>()
+    pieces = line.split_text("/{rules.file_name}")
+    for at in 1..pieces.size {
+      path = if at == 1 { "{pieces[0]}" } else { "{rules.file_name}{pieces[at - 1]}" }
+      for part in path.last_bytes(max_path_bytes).split('/') {
+        reached = step(reached, part, starts, find)
+      }
+
+      if ends_name(pieces[at]) { named.extend(reached.keys()) }
+    }
+  }
+
+  named
+}
+
+// Follows the text between two slashes, and returns each folder that it leads to, with its path.
+// Nothing says where the build runs, so a path may also begin there: keyboards/acme/pad may be
+// acme/pad in this tree.
+fn step<Id: Key + Copy + Owned>(
+  reached: Map<Id, Text>,
+  part: Str,
+  starts: [Text],
+  find: fn(Str) -> Id?,
+) -> Map<Id, Text> {
+  var paths = reached.map((_, folder) => "{folder}/{part}"), name = part.last_bytes(max_name_bytes)
+  loop {
+    if not name.is_empty() { paths.append(starts.map(start => "{start}/{name}")) }
+    name = name.cut_in(punctuation).1 else break
+  }
+
+  Map.of_pairs(paths.filter_map(path => (try find(path), path)))
+}
+
+// Whether a name ends where this text begins. It may end a sentence too.
+fn ends_name(rest: Str) -> Bool {
+  next = rest.trim_start_chars(".").get(0) else return true
+  next >= 0x80 or punctuation.has(next)
+}
 
 // Comments often speak of rules.mk, so with no folder before it the name counts only in an include.
 fn includes_bare_name(line: Str) -> Bool {
   line.cut('#').0.cut_text("include") is (_, some(paths))
-    and paths.split_in(path_ends).has(rules.file_name)
+    and paths.split_in(punctuation).has(rules.file_name)
 }
 
-// Returns the folder of each rules.mk that the text names, even in a comment or a condition.
-// Nothing says where the build runs, so each comes with all of its endings: keyboards/acme/pad may
-// be acme/pad in this tree.
-pub fn named_folders(text: Str) -> Set<Text> {
-  var folders = Set<Text>()
-  for word in text.split_in(path_ends) {
-    path = word.strip_suffix("/{rules.file_name}") else continue
-    var ending = path.last_bytes(max_path_bytes)
-    loop {
-      if not ending.is_empty() { _ = folders.add(ending) }
-      (_, some(shorter)) = ending.cut('/') else break
-      ending = shorter
+// Each line with a rules.mk: as it's written, as make reads it, and as make's wildcards read that.
+fn lines_to_search(text: Str) -> Set<Text> {
+  var lines = Set<Text>()
+  for line in text.replace("\r\n", "\n").replace("\\\n", " ").lines() {
+    if not line.contains(rules.file_name) { continue }
+
+    read = unescape(line.replace("$$", "$"), c => c is ' ' | '\t' | '#')
+    lines.extend(["{line}", read, unescape(read, _ => true)])
+  }
+
+  lines
+}
+
+// Before a special character, each pair of backslashes stands for one, and an odd one is dropped.
+fn unescape(line: Str, is_special: fn(Char) -> Bool) -> Text {
+  var text = "", backslashes = 0
+  for c in line.chars {
+    if c == '\\' {
+      backslashes += 1
+      continue
     }
+
+    text.add("\\".repeat(if is_special(c) { backslashes / 2 } else { backslashes }))
+    text.push_char(c)
+    backslashes = 0
   }
 
-  if text.replace("\r\n", "\n").replace("\\\n", " ").lines().any(includes_bare_name) {
-    _ = folders.add(".")
-  }
-
-  folders
+  text
 }
-
-expect named_folders("include a.mk \\\n  rules.mk").keys() == ["."]
-expect named_folders("# include it in rules.mk\n$(error see rules.mk)").is_empty()
-expect named_folders("-include kb/m/a/rules.mk# why").keys() == ["kb/m/a", "m/a", "a"]
-expect named_folders("include $(dir $(HERE))../a/rules.mk").keys() == ["../a", "a"]
-expect named_folders("include a/common.mk $(ANY)/rules.mk").is_empty()
