@@ -712,3 +712,30 @@ test "an included file isn't edited if its path has punctuation" with scenarios 
     }
   })
 }
+
+test "a list's lines are left alone when a copy of a later one goes before them" with scenarios {
+  stdout = """
+    --- a/m/rules.mk
+    +++ b/m/rules.mk
+    @@ -1,2 +1 @@
+     SRC = m.c
+    -SRC += a.c
+    --- a/m/a/rules.mk
+    +++ b/m/a/rules.mk
+    @@ -1,2 +1,3 @@
+    +SRC += a.c
+     SRC += c.c# why
+     SRC += a.c
+    --- a/m/b/rules.mk
+    +++ b/m/b/rules.mk
+    @@ -1 +0,0 @@
+    -SRC = m.c
+
+    """
+  files = [
+    ("m", "SRC = m.c\nSRC += a.c\n"),
+    ("m/a", "SRC += c.c# why\nSRC += a.c\n"),
+    ("m/b", "SRC = m.c\n"),
+  ]
+  expect_output("patch", files, stdout)
+}
