@@ -1,8 +1,9 @@
 // Turns a finished draft into changes to the text of files.
 import ./disk { FolderId }
-import ./draft { Draft, RuleId, Written }
+import ./draft { Draft }
 import ./layout { Layout }
 import ./rules { Place, Rule, RulesFile }
+import ./slots { Slot, kept_lines, planned_slots }
 
 pub type Action = remove(Place) | insert(before_line: Int)
 
@@ -25,11 +26,19 @@ pub fn Edit.line(self) -> Int {
   }
 }
 
-// Returns the edits in the order of their folders.
-pub fn edits_of(draft: Draft, files: [RulesFile], layout: Layout) -> List<Edit> {
+// Returns the edits in the order of their folders. `written` has the slots of today's lines.
+pub fn edits_of(
+  draft: Draft,
+  written: Map<FolderId, List<Slot>>,
+  files: [RulesFile],
+  layout: Layout,
+) -> List<Edit> {
+  planned = planned_slots(draft, layout)
   var edits = List<Edit>()
-  for folder in draft.planned.keys().sorted() {
-    edits.append(folder_edits(draft, folder, files[folder]))
+  for folder in planned.keys().sorted() {
+    edits.append(
+      folder_edits(draft, folder, files[folder], written.get(folder) else [], planned[folder])
+    )
   }
 
   pair_lifts(edit edits, layout)
@@ -80,37 +89,35 @@ fn nearest_above<T: Copy>(found: Map<(FolderId, Rule), T>, change: Edit, layout:
   }
 }
 
-// Keeps the written lines that match the planned ones in order, and removes the rest. A new line
-// goes before the next one that's kept, or else after the key's last line, or else at the end.
-fn folder_edits(draft: Draft, folder: FolderId, file: RulesFile) -> List<Edit> {
-  written = draft.written.get(folder) else []
-  var edits = List<Edit>(), waiting = List<RuleId>(), next = 0
-  var is_kept = List.filled(written.size, false)
-  for id in draft.planned[folder] {
-    if written[next..].find_where(line => line.rule == id) is some(skipped) {
-      kept = next + skipped
-      action = Action.insert(file.places[written[kept].index].first_line)
-      for new in waiting { edits.push(Edit { folder, rule: draft.rules[new], action }) }
-      waiting.clear()
-      is_kept[kept] = true
-      next = kept + 1
-    } else {
-      waiting.push(id)
+// Removes the written lines that aren't kept. A new line goes before the next one that's kept, or
+// else after the key's last line, or else at the end.
+fn folder_edits(
+  draft: Draft,
+  folder: FolderId,
+  file: RulesFile,
+  written: [Slot],
+  planned: [Slot],
+) -> List<Edit> {
+  places = (draft.written.get(folder) else []).map(line => file.places[line.index])
+  var edits = List<Edit>(), is_kept = List.filled(written.size, false), next = 0
+  for (kept, at) in kept_lines(draft, written, planned) {
+    action = Action.insert(places[kept].first_line)
+    for new in planned[next..at] {
+      edits.push(Edit { folder, rule: draft.rules[new.rule], action })
     }
+
+    is_kept[kept] = true
+    next = at + 1
   }
 
-  last_line = written.last().map(line => file.places[line.index].last_line) else file.line_count()
-  for new in waiting {
-    edits.push(Edit { folder, rule: draft.rules[new], action: :insert(last_line + 1) })
+  last_line = places.last()?.last_line else file.line_count()
+  for new in planned[next..] {
+    edits.push(Edit { folder, rule: draft.rules[new.rule], action: :insert(last_line + 1) })
   }
 
-  for at, line in written {
+  for at, slot in written {
     if is_kept[at] { continue }
-    edits.push(Edit {
-      folder,
-      rule: draft.rules[line.rule],
-      action: :remove(file.places[line.index]),
-    })
+    edits.push(Edit { folder, rule: draft.rules[slot.rule], action: :remove(places[at]) })
   }
 
   edits

@@ -31,6 +31,22 @@ test "an exception keeps the comment of the line that it comes from" {
   ])[3] == ("m/c", "A = 1 # x\n")
 }
 
+test "of two copies in a file, the one that no board reads is the one that goes" {
+  expect changes([("m", "S = a\n"), ("m", "board"), ("m/p", "S += x# dead\nS = a\nS += x# live\n")])
+    == [("m/p", "S += x# live\n")]
+  expect changes([("m", "A = 2\nA = 1# first\nA = 1# copy\n")]) == [("m", "A = 1# first\n")]
+}
+
+test "lines are left alone even if their file takes on another list, and they change slots" {
+  other = "S = b b\nS += z\nS += x\nS += y\n"
+  expect changes([
+    ("m", "S = a\nS += x# 1\nS += y# 2\nS += z# 3\n"),
+    ("m/p", other),
+    ("m/q", other),
+    ("m/r", "board"),
+  ])[0] == ("m", "S = b b\nS += z\nS += x# 1\nS += y# 2\n")
+}
+
 test "a moved comment that ends in a backslash doesn't swallow the next line" {
   text = "A = 1 # /\\ \nB = 1\n"
   expect changes([("m/a", text), ("m/b", text)])[0] == ("m", "A = 1 # /\\ \nB = 1\n")

@@ -46,6 +46,16 @@ pub fn Layout.sole_parent(self, folder: FolderId) -> FolderId? {
   if @parents[folder] is [only] { only } else { none }
 }
 
+// The folders above this one, on the first chain that passes through it.
+pub fn Layout.first_path_above(self, folder: FolderId) -> [FolderId] {
+  index = @through[folder].first() else return []
+  @chains[index][..position_in(@chains[index], folder)]
+}
+
+pub fn position_in(chain: Chain, folder: FolderId) -> Size {
+  chain.find(folder) else panic("the chain was listed as passing through the folder")
+}
+
 // Every folder on the path of a board that reads one of these folders' files, by any alias.
 pub fn Layout.paths_through(self, folders: [FolderId]) -> Set<FolderId> {
   var found = Set<FolderId>()

@@ -1,9 +1,8 @@
 // Lifts common lines into parents, with exceptions, one region of the tree at a time.
 import ./disk { FolderId }
 import ./draft { Draft, Recipe, RuleId }
-import ./layout { Layout }
+import ./layout { Layout, position_in }
 import ./placement { Node, place }
-import ./tree { Chain }
 
 pub fn lift_common(edit draft: Draft, layout: Layout) {
   var line_counts = Map<FolderId, Int>()
@@ -124,8 +123,4 @@ fn inherited_at(draft: Draft, layout: Layout, root: FolderId) -> Recipe {
   }
 
   agreed else []
-}
-
-fn position_in(chain: Chain, folder: FolderId) -> Size {
-  chain.find(folder) else panic("the chain was listed as passing through the folder")
 }

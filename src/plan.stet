@@ -8,6 +8,7 @@ import ./lift { lift_common }
 import ./proposal { Proposal }
 import ./redundant { drop_redundant }
 import ./rules { RulesFile }
+import ./slots { planned_slots }
 import ./tree { Tree }
 
 // With any names, only the files at or below those folders change.
@@ -18,8 +19,9 @@ pub fn plan(take tree: Tree, names: [Text] = []) -> Proposal {
   for unplanned in take drafts_of(files) {
     var draft = unplanned
     draft.held = layout.paths_through(holders.get(draft.key()) else [])
+    written = planned_slots(draft, layout)
     shorten(edit draft, layout)
-    edits.append(edits_of(draft, files, layout))
+    edits.append(edits_of(draft, written, files, layout))
   }
 
   for folder, own_edits in edits.group_by(change => change.folder) {

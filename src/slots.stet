@@ -1,0 +1,77 @@
+// Tells the copies of a repeated line apart, by where each stands in its list. A proposal changes
+// no list, so a line that moves has the same slot in its new file.
+import diff
+import ./disk { FolderId }
+import ./draft { Draft, RuleId }
+import ./layout { Layout }
+
+// `offset` is the number of words that the list has before the line. It's 0 for all but a `+=`.
+pub data Slot { rule: RuleId, offset: Size }
+
+// The slots of one file's lines, given the recipe that the file inherits.
+pub fn slots_of(draft: Draft, lines: [RuleId], inherited: [RuleId]) -> List<Slot> {
+  var slots = List<Slot>(), size = inherited.sum(id => draft.rules[id].words.size)
+  for at, id in lines {
+    rule = draft.rules[id]
+    offset = if rule.operator is :append { size } else { 0 }
+    slots.push(Slot { rule: id, offset })
+
+    is_ignored = rule.operator is :set_if_unset and (at > 0 or not inherited.is_empty())
+    if not is_ignored { size = offset + rule.words.size }
+  }
+
+  slots
+}
+
+// The slots of each folder's planned lines. Where aliases give a folder several paths, any one will
+// do, so long as it's always the same.
+pub fn planned_slots(draft: Draft, layout: Layout) -> Map<FolderId, List<Slot>> {
+  Map.of_pairs(draft.planned.map((folder, lines) => {
+    (folder, slots_of(draft, lines, draft.recipe(layout.first_path_above(folder))))
+  }))
+}
+
+// Returns the positions of each written line that stays, and of the planned line that it serves as,
+// in order. A line stays in its own slot if that's planned, and failing that, in any other slot for
+// its rule that's free.
+pub fn kept_lines(draft: Draft, written: [Slot], planned: [Slot]) -> List<(Size, Size)> {
+  holders = slot_holders(draft, written)
+  var kept = List<(Size, Size)>()
+  for at, slot in planned {
+    if holders.get(slot) is some(own) and own >= after(kept).0 {
+      keep_alike(edit kept, written[..own], planned[..at])
+      kept.push((own, at))
+    }
+  }
+
+  keep_alike(edit kept, written, planned)
+  kept
+}
+
+// The position of the line that holds each slot. A file that starts its list again may fill one
+// twice, and then it's the last `+=` that counts. Of other lines that repeat, the first is the
+// original.
+fn slot_holders(draft: Draft, written: [Slot]) -> Map<Slot, Size> {
+  var holders = Map<Slot, Size>()
+  for at, slot in written {
+    if draft.rules[slot.rule].operator is :append or not holders.has(slot) { holders[slot] = at }
+  }
+
+  holders
+}
+
+// The positions that follow the last pair that's kept.
+fn after(kept: [(Size, Size)]) -> (Size, Size) {
+  kept.last().map(((line, slot)) => (line + 1, slot + 1)) else (0, 0)
+}
+
+// Keeps as many of the remaining lines as have the same rules in the same order.
+fn keep_alike(edit kept: List<(Size, Size)>, written: [Slot], planned: [Slot]) {
+  (first_line, first_slot) = after(kept)
+  if first_line == written.size or first_slot == planned.size { return }
+
+  had = written[first_line..].map(slot => slot.rule)
+  for change in diff.items(had, planned[first_slot..].map(slot => slot.rule)) {
+    if change is :same(line, slot) { kept.push((first_line + line, first_slot + slot)) }
+  }
+}
