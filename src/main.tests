@@ -739,3 +739,35 @@ test "a list's lines are left alone when a copy of a later one goes before them"
   ]
   expect_output("patch", files, stdout)
 }
+
+test "each copy of a repeated line moves up by itself, with its own comment" with scenarios {
+  flags = "LDFLAGS += -Xlinker# one\nLDFLAGS += --gc-sections\n"
+    + "LDFLAGS += -Xlinker# two\nLDFLAGS += --relax\n"
+  proposed = """
+    LDFLAGS
+      + m/rules.mk: LDFLAGS += -Xlinker  (replaces 2 lines below)
+      + m/rules.mk: LDFLAGS += --gc-sections  (replaces 2 lines below)
+      + m/rules.mk: LDFLAGS += -Xlinker  (replaces 2 lines below)
+      + m/rules.mk: LDFLAGS += --relax  (replaces 2 lines below)
+      - m/a/rules.mk:1: LDFLAGS += -Xlinker  (moves up)
+      - m/a/rules.mk:2: LDFLAGS += --gc-sections  (moves up)
+      - m/a/rules.mk:3: LDFLAGS += -Xlinker  (moves up)
+      - m/a/rules.mk:4: LDFLAGS += --relax  (moves up)
+      - m/b/rules.mk:1: LDFLAGS += -Xlinker  (moves up)
+      - m/b/rules.mk:2: LDFLAGS += --gc-sections  (moves up)
+      - m/b/rules.mk:3: LDFLAGS += -Xlinker  (moves up)
+      - m/b/rules.mk:4: LDFLAGS += --relax  (moves up)
+
+    8 lines would become 4, with the same settings for 2 boards.
+
+    """
+  added = flags.lines().map(line => "+{line}\n").join("")
+  removed = flags.lines().map(line => "-{line}\n").join("")
+  patched = "--- /dev/null\n+++ b/m/rules.mk\n@@ -0,0 +1,4 @@\n{added}"
+    + "--- a/m/a/rules.mk\n+++ b/m/a/rules.mk\n@@ -1,4 +0,0 @@\n{removed}"
+    + "--- a/m/b/rules.mk\n+++ b/m/b/rules.mk\n@@ -1,4 +0,0 @@\n{removed}"
+  with_files([("m/a", flags[..]), ("m/b", flags[..])], () => {
+    expect run_command("propose kb") == CommandResult { stdout: proposed }
+    expect run_command("patch kb") == CommandResult { stdout: patched }
+  })
+}
