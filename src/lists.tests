@@ -69,3 +69,50 @@ test "an item that still comes from the same file comes from the very same line"
     }
   }
 }
+
+// Lines for the same position have the same comment, so none has a reason to lose it.
+test "an item that moves up to a new line keeps its comment, and is counted by that line" (
+  common: [ListFile; 4],
+  own: [ListFile?; 12],
+) {
+  tree = list_world(common, own, (_, at) => "{at}")
+  proposal = plan(tree)
+  insertions = proposal.edits.filter(change => change.action is :insert(_))
+  for lift in insertions {
+    expect Set.of(lift.counterparts).size == lift.counterparts.size
+  }
+
+  for board in tree.boards {
+    had = items(proposal.before, board.chain)
+    for at, item in items(proposal.after, board.chain) {
+      // A folder comes after those above it. A copy of a line that's there already is just dropped.
+      is_there = proposal.before[item.folder].text.contains("{item.code}# {item.comment}\n")
+      if item.folder >= had[at].folder or is_there { continue }
+
+      expect item.comment == had[at].comment
+      expect insertions.any(lift => {
+        lift.folder == item.folder
+          and lift.comment == item.comment
+          and lift.counterparts.has(had[at].folder)
+      })
+    }
+  }
+}
+
+test "an item that moves down takes the comment of its line, if that's removed" (
+  common: [ListFile; 4],
+  own: [ListFile?; 12],
+) {
+  tree = list_world(common, own, (_, at) => "{at}")
+  proposal = plan(tree)
+  for board in tree.boards {
+    had = items(proposal.before, board.chain)
+    for at, item in items(proposal.after, board.chain) {
+      line = "{item.code}# {had[at].comment}\n"
+      is_there = proposal.before[item.folder].text.contains("{item.code}# {item.comment}\n")
+      if item.folder > had[at].folder and not is_there {
+        expect item.comment == had[at].comment or proposal.after[had[at].folder].text.contains(line)
+      }
+    }
+  }
+}
