@@ -108,7 +108,9 @@ Proposing
   folder, but the planner doesn't lift them out of it or add exceptions to it for a parent's sake. So
   with such aliases, or with shared files, the proposal is safe but may not be the shortest.
 - The copies of a `+=` line in a list are different lines, told apart by how many words come before
-  them. A line that its file still needs is left alone, unless the file's lines have to change order.
+  them. Each moves by itself, with its own comment and its own count of the lines that it replaces.
+- A line isn't removed from a file that gains the same one, unless the file's lines have to change
+  order, or it moves up while another copy takes its place.
 - A moved line is written afresh on one line. It keeps its trailing comment if every line that it
   replaces had that comment. A comment on a line of its own stays where it is.
 - A moved line or an exception keeps its value exactly, so the `#` comes straight after the value. If

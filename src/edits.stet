@@ -26,6 +26,13 @@ pub fn Edit.line(self) -> Int {
   }
 }
 
+// One key's edits, with the slot that each empties or fills.
+data Changes {
+  edits: List<Edit> = [],
+  insertions: Map<(FolderId, Slot), Size> = Map(),  // positions in `edits`
+  removals: List<(Size, Slot)> = [],
+}
+
 // Returns the edits in the order of their folders. `written` has the slots of today's lines.
 pub fn edits_of(
   draft: Draft,
@@ -34,93 +41,100 @@ pub fn edits_of(
   layout: Layout,
 ) -> List<Edit> {
   planned = planned_slots(draft, layout)
-  var edits = List<Edit>()
+  var changes = Changes {}
+
+  // A folder comes after those above it, so it's known by then which of its lines move up.
   for folder in planned.keys().sorted() {
-    edits.append(
-      folder_edits(draft, folder, files[folder], written.get(folder) else [], planned[folder])
-    )
+    had = written.get(folder) else []
+    kept = kept_lines(had, planned[folder], slot => {
+      nearest_above(changes.insertions, folder, slot, layout) is not none
+    })
+
+    changes.add(draft, folder, files[folder], had, planned[folder], kept)
   }
 
-  pair_lifts(edit edits, layout)
-  comment_exceptions(edit edits, layout)
-  edits
-}
-
-fn pair_lifts(edit edits: List<Edit>, layout: Layout) {
-  var insertions = Map<(FolderId, Rule), Size>()
-  for at, change in edits {
-    if change.action is :insert(_) { insertions[(change.folder, change.rule)] = at }
-  }
-
-  for at in 0..edits.size {
-    :remove(place) = edits[at].action else continue
-    lift = nearest_above(insertions, edits[at], layout) else continue
-
-    // A comment goes up only if every line has it. Otherwise it may be about just one board.
-    is_agreed = edits[lift].counterparts.is_empty() or edits[lift].comment == place.comment
-    edits[lift].comment = if is_agreed { place.comment } else { "" }
-
-    (lower, upper) = (edits[at].folder, edits[lift].folder)
-    edits[at].counterparts.push(upper)
-    edits[lift].counterparts.push(lower)
-  }
-}
-
-// An exception that takes over from a line above takes its comment too.
-fn comment_exceptions(edit edits: List<Edit>, layout: Layout) {
-  var comments = Map<(FolderId, Rule), Text>()
-  for change in edits {
-    if change.action is :remove(place) { comments[(change.folder, change.rule)] = place.comment }
-  }
-
-  for edit change in edits {
-    if change.action is :insert(_) and change.counterparts.is_empty() {
-      change.comment = nearest_above(comments, change, layout) else ""
-    }
-  }
-}
-
-// Looks for the edit's rule in each folder above the edit's own.
-fn nearest_above<T: Copy>(found: Map<(FolderId, Rule), T>, change: Edit, layout: Layout) -> T? {
-  var folder = change.folder
-  loop {
-    folder = try layout.sole_parent(folder)
-    if found.get((folder, change.rule)) is some(value) { return value }
-  }
+  changes.pair_lifts(layout)
+  changes.comment_exceptions(layout)
+  take changes.edits
 }
 
 // Removes the written lines that aren't kept. A new line goes before the next one that's kept, or
 // else after the key's last line, or else at the end.
-fn folder_edits(
+fn Changes.add(
+  edit self,
   draft: Draft,
   folder: FolderId,
   file: RulesFile,
   written: [Slot],
   planned: [Slot],
-) -> List<Edit> {
+  kept: [(Size, Size)],
+) {
   places = (draft.written.get(folder) else []).map(line => file.places[line.index])
-  var edits = List<Edit>(), is_kept = List.filled(written.size, false), next = 0
-  for (kept, at) in kept_lines(draft, written, planned) {
-    action = Action.insert(places[kept].first_line)
-    for new in planned[next..at] {
-      edits.push(Edit { folder, rule: draft.rules[new.rule], action })
-    }
-
-    is_kept[kept] = true
+  var is_kept = List.filled(written.size, false), next = 0
+  for (line, at) in kept {
+    @insert(draft, folder, planned[next..at], places[line].first_line)
+    is_kept[line] = true
     next = at + 1
   }
 
   last_line = places.last()?.last_line else file.line_count()
-  for new in planned[next..] {
-    edits.push(Edit { folder, rule: draft.rules[new.rule], action: :insert(last_line + 1) })
-  }
+  @insert(draft, folder, planned[next..], last_line + 1)
 
   for at, slot in written {
     if is_kept[at] { continue }
-    edits.push(Edit { folder, rule: draft.rules[slot.rule], action: :remove(places[at]) })
+    @removals.push((@edits.size, slot))
+    @edits.push(Edit { folder, rule: draft.rules[slot.rule], action: :remove(places[at]) })
   }
+}
 
-  edits
+fn Changes.insert(edit self, draft: Draft, folder: FolderId, slots: [Slot], before_line: Int) {
+  for slot in slots {
+    @insertions[(folder, slot)] = @edits.size
+    @edits.push(Edit { folder, rule: draft.rules[slot.rule], action: :insert(before_line) })
+  }
+}
+
+fn Changes.pair_lifts(edit self, layout: Layout) {
+  for (at, slot) in @removals {
+    lower = @edits[at].folder
+    lift = nearest_above(@insertions, lower, slot, layout) else continue
+
+    // A comment goes up only if every line has it. Otherwise it may be about just one board.
+    comment = @edits[at].removed_comment()
+    is_agreed = @edits[lift].counterparts.is_empty() or @edits[lift].comment == comment
+    @edits[lift].comment = if is_agreed { comment } else { "" }
+
+    @edits[at].counterparts.push(@edits[lift].folder)
+    @edits[lift].counterparts.push(lower)
+  }
+}
+
+// An exception that takes over from a line above takes its comment too.
+fn Changes.comment_exceptions(edit self, layout: Layout) {
+  removed = Map.of(@removals, ((at, slot)) => ((@edits[at].folder, slot), at))
+  for (folder, slot), at in @insertions {
+    if not @edits[at].counterparts.is_empty() { continue }
+    source = nearest_above(removed, folder, slot, layout) else continue
+    @edits[at].comment = @edits[source].removed_comment()
+  }
+}
+
+fn Edit.removed_comment(self) -> Text {
+  if @action is :remove(place) { place.comment } else { "" }
+}
+
+// Looks for an edit of the slot in each folder above this one.
+fn nearest_above(
+  found: Map<(FolderId, Slot), Size>,
+  lower: FolderId,
+  slot: Slot,
+  layout: Layout,
+) -> Size? {
+  var folder = lower
+  loop {
+    folder = try layout.sole_parent(folder)
+    if found.get((folder, slot)) is some(at) { return at }
+  }
 }
 
 const byte_order_mark = "\u{feff}"

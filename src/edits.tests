@@ -47,6 +47,28 @@ test "lines are left alone even if their file takes on another list, and they ch
   ])[0] == ("m", "S = b b\nS += z\nS += x# 1\nS += y# 2\n")
 }
 
+test "a copy moves up with its comment while another takes its place from below" {
+  (model, revision) = ("S += x# one\nS += a\n", "S += x# two\nS += b\n")
+  expect changes([("m/p", model), ("m/p/v1", revision), ("m/p/v2", revision), ("m/q", model)])[..2]
+    == [("m", "S += x# one\nS += a\n"), ("m/p", "S += x# two\nS += b\n")]
+}
+
+test "a copy that its own file overrides doesn't cost the other its comment" {
+  live = "S = b\nS += x# live\n"
+  expect changes([("m/a", "S = a\nS += x# dead\n{live}"), ("m/b", live)])[0] == ("m", live)
+}
+
+test "a line that an alias reaches from elsewhere keeps its comment as it moves within the folder" {
+  expect changes([
+    ("m", "S = a\n"),
+    ("m/p", "S ?= b\n"),
+    ("m/p/v1", "S += x# one\nS += x# two\n"),
+    ("m/p/v2", "S += x# one\nS += x# two\n"),
+    ("n", "S = c d\n"),
+    ("n/old", "-> m/p"),
+  ])[0] == ("m/p", "S += x# one\nS += x# two\n")
+}
+
 test "a moved comment that ends in a backslash doesn't swallow the next line" {
   text = "A = 1 # /\\ \nB = 1\n"
   expect changes([("m/a", text), ("m/b", text)])[0] == ("m", "A = 1 # /\\ \nB = 1\n")

@@ -5,8 +5,9 @@ import ./disk { FolderId }
 import ./draft { Draft, RuleId }
 import ./layout { Layout }
 
-// `offset` is the number of words that the list has before the line. It's 0 for all but a `+=`.
-pub data Slot { rule: RuleId, offset: Size }
+// `offset` is the number of words that the list has before the line. It's 0 for all but a `+=`, and
+// none for one whose file starts the list again and fills the same slot later.
+pub data Slot { rule: RuleId, offset: Size? }
 
 // The slots of one file's lines, given the recipe that the file inherits.
 pub fn slots_of(draft: Draft, lines: [RuleId], inherited: [RuleId]) -> List<Slot> {
@@ -18,6 +19,12 @@ pub fn slots_of(draft: Draft, lines: [RuleId], inherited: [RuleId]) -> List<Slot
 
     is_ignored = rule.operator is :set_if_unset and (at > 0 or not inherited.is_empty())
     if not is_ignored { size = offset + rule.words.size }
+  }
+
+  var filled = Set<Slot>()
+  for at in reverse 0..slots.size {
+    if draft.rules[lines[at]].operator is not :append { continue }
+    if not filled.add(slots[at]) { slots[at].offset = none }
   }
 
   slots
@@ -32,32 +39,27 @@ pub fn planned_slots(draft: Draft, layout: Layout) -> Map<FolderId, List<Slot>> 
 }
 
 // Returns the positions of each written line that stays, and of the planned line that it serves as,
-// in order. A line stays in its own slot if that's planned, and failing that, in any other slot for
-// its rule that's free.
-pub fn kept_lines(draft: Draft, written: [Slot], planned: [Slot]) -> List<(Size, Size)> {
-  holders = slot_holders(draft, written)
+// in order. A line stays in its own slot if that's planned. Failing that, unless it moves up, it
+// stays in any free slot for its rule.
+pub fn kept_lines(
+  written: [Slot],
+  planned: [Slot],
+  moves_up: fn(Slot) -> Bool,
+) -> List<(Size, Size)> {
+  // Of two lines with the same slot, the first is the original.
+  var positions = Map<Slot, Size>()
+  for at, slot in reverse written { positions[slot] = at }
+
   var kept = List<(Size, Size)>()
   for at, slot in planned {
-    if holders.get(slot) is some(own) and own >= after(kept).0 {
-      keep_alike(edit kept, written[..own], planned[..at])
+    if positions.get(slot) is some(own) and own >= after(kept).0 {
+      keep_alike(edit kept, written[..own], planned[..at], moves_up)
       kept.push((own, at))
     }
   }
 
-  keep_alike(edit kept, written, planned)
+  keep_alike(edit kept, written, planned, moves_up)
   kept
-}
-
-// The position of the line that holds each slot. A file that starts its list again may fill one
-// twice, and then it's the last `+=` that counts. Of other lines that repeat, the first is the
-// original.
-fn slot_holders(draft: Draft, written: [Slot]) -> Map<Slot, Size> {
-  var holders = Map<Slot, Size>()
-  for at, slot in written {
-    if draft.rules[slot.rule].operator is :append or not holders.has(slot) { holders[slot] = at }
-  }
-
-  holders
 }
 
 // The positions that follow the last pair that's kept.
@@ -66,12 +68,19 @@ fn after(kept: [(Size, Size)]) -> (Size, Size) {
 }
 
 // Keeps as many of the remaining lines as have the same rules in the same order.
-fn keep_alike(edit kept: List<(Size, Size)>, written: [Slot], planned: [Slot]) {
+fn keep_alike(
+  edit kept: List<(Size, Size)>,
+  written: [Slot],
+  planned: [Slot],
+  moves_up: fn(Slot) -> Bool,
+) {
   (first_line, first_slot) = after(kept)
   if first_line == written.size or first_slot == planned.size { return }
 
-  had = written[first_line..].map(slot => slot.rule)
-  for change in diff.items(had, planned[first_slot..].map(slot => slot.rule)) {
+  had: List<RuleId?> =
+    written[first_line..].map(slot => if moves_up(slot) { none } else { slot.rule })
+  wanted: List<RuleId?> = planned[first_slot..].map(slot => some(slot.rule))
+  for change in diff.items(had, wanted) {
     if change is :same(line, slot) { kept.push((first_line + line, first_slot + slot)) }
   }
 }
