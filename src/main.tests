@@ -771,3 +771,17 @@ test "each copy of a repeated line moves up by itself, with its own comment" wit
     expect run_command("patch kb") == CommandResult { stdout: patched }
   })
 }
+
+test "a line doesn't move up beside its copy, since that saves nothing" with scenarios {
+  stdout = """
+    SRC
+      + m/pad/rules.mk: SRC += b.c  (replaces 2 lines below)
+      - m/pad/v1/rules.mk:1: SRC += b.c  (moves up)
+      - m/pad/v2/rules.mk:1: SRC += b.c  (moves up)
+
+    4 lines would become 3, with the same settings for 2 boards.
+
+    """
+  (a, b) = ("SRC += a.c\n", "SRC += b.c\n")
+  expect_output("propose", [("m", a), ("m/pad", a), ("m/pad/v1", b), ("m/pad/v2", b)], stdout)
+}
