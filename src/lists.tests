@@ -116,3 +116,57 @@ test "an item that moves down takes the comment of its line, if that's removed" 
     }
   }
 }
+
+// The lines of a list, without their comments.
+type Codes = List<Text>
+
+fn codes(files: [RulesFile], chain: [Size]) -> Codes { items(files, chain).map(item => item.code) }
+
+// Tries passing down every beginning of every list that's needed below. Returns the fewest lines
+// at and below the chain's last folder, and then the fewest of those that aren't there today.
+fn cheapest(tree: Tree, files: [RulesFile], chain: List<Size>, inherited: Codes) -> (Int, Int) {
+  folder = chain[chain.size - 1]
+  today = items(files, chain)
+  children = tree.folders[folder].children
+  var choices = Set.of([inherited]), fewest = (99, 0)
+  for board in tree.boards {
+    if not board.chain.has(folder) { continue }
+    needed = codes(files, board.chain)
+    for size in 1..=needed.size { _ = choices.add(needed[..size]) }
+  }
+
+  for list in choices {
+    if children.is_empty() and list != codes(files, chain) { continue }
+
+    // The file extends what it inherits, or begins again with a = line.
+    var starts: List<Size> = if list.starts_with(inherited) { [inherited.size] } else { [] }
+    if list.first() is some(first) and not first.contains("+=") { starts.push(0) }
+    if starts.is_empty() { continue }
+
+    below = children.map(child => cheapest(tree, files, chain + [child.folder], list))
+    for start in starts {
+      var lines = below.sum(cost => cost.0), moved = below.sum(cost => cost.1)
+      for at in start..list.size {
+        lines += 1
+        is_there = today.get(at) is some(item) and item.folder == folder and item.code == list[at]
+        if not is_there { moved += 1 }
+      }
+
+      if (lines, moved) < fewest { fewest = (lines, moved) }
+    }
+  }
+
+  fewest
+}
+
+test "no way to reach so few lines moves fewer of them" (
+  common: [ListFile; 4],
+  own: [ListFile?; 12],
+) {
+  tree = list_world(common, own, (_, _) => "")
+  proposal = plan(tree)
+  best =
+    tree.folders[0].children.map(maker => cheapest(tree, proposal.before, [0, maker.folder], []))
+  expect proposal.after.sum(file => file.line_count()) == best.sum(cost => cost.0)
+  expect proposal.edits.count(change => change.action is :insert(_)) <= best.sum(cost => cost.1)
+}
