@@ -45,6 +45,8 @@ pub fn edits_of(
 
   // A folder comes after those above it, so it's known by then which of its lines move up.
   for folder in planned.keys().sorted() {
+    if not draft.may_edit(layout, folder) { continue }
+
     had = written.get(folder) else []
     kept = kept_lines(had, planned[folder], slot => {
       nearest_above(changes.insertions, folder, slot, layout) is not none

@@ -113,3 +113,12 @@ test "however files are laid out, the edited text says what was planned" (
   child = "B = 1" + lower.map(piece => piece.text).join("")
   _ = plan(tree_of([("m", parent), ("m/a", child), ("m/b", child)]))
 }
+
+test "a file that has to stay keeps both copies of a line that moves up past it" {
+  expect changes([
+    ("m/a", "A = 1\n"),
+    ("m/b", "A = 1\n"),
+    ("m/c", "A = 1\nA = 1# copy\n"),
+    ("m/c", "shared"),
+  ]) == [("m", "A = 1\n"), ("m/a", ""), ("m/b", "")]
+}
