@@ -93,7 +93,8 @@ Proposing
 - An unreadable branch may hide a link or an include that leads back into the tree. The rest of the
   tree still gets its proposal, with a warning and exit code 1, so a board in that branch can lose
   settings.
-- Lines move whole, and are never merged or split. A line moves only if that saves at least one line.
+- Lines move whole, and are never merged or split. A line moves only if that saves at least one line,
+  even if its list has it twice.
 - A `rules.mk` may be created in any folder but the top. One that ends up empty is kept, since it
   may be what makes its folder a board.
 - A `rules.mk` that's a link, or has a second name of any kind in a surveyed folder, is never edited.

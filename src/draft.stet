@@ -13,9 +13,14 @@ pub type Recipe = List<RuleId>
 // A line as it's written today. `index` is its position among all of its file's statements.
 pub data Written { rule: RuleId, index: Size }
 
+// `offset` is the number of words that the list has before the line. It's 0 for all but a `+=`, and
+// none for one whose file starts the list again and fills the same slot later.
+pub data Slot { rule: RuleId, offset: Size? }
+
 pub data Draft {
   rules: List<Rule> = [],
   written: Map<FolderId, List<Written>> = Map(),
+  written_slots: Map<FolderId, List<Slot>> = Map(),  // one for each written line
   planned: Map<FolderId, List<RuleId>> = Map(),
   held: Set<FolderId> = Set(),  // the folders on the path of a board whose files hold the key
 }

@@ -1,9 +1,9 @@
 // Turns a finished draft into changes to the text of files.
 import ./disk { FolderId }
-import ./draft { Draft }
+import ./draft { Draft, Slot }
 import ./layout { Layout }
 import ./rules { Place, Rule, RulesFile }
-import ./slots { Slot, kept_lines, planned_slots }
+import ./slots { kept_lines, planned_slots }
 
 pub type Action = remove(Place) | insert(before_line: Int)
 
@@ -33,13 +33,8 @@ data Changes {
   removals: List<(Size, Slot)> = [],
 }
 
-// Returns the edits in the order of their folders. `written` has the slots of today's lines.
-pub fn edits_of(
-  draft: Draft,
-  written: Map<FolderId, List<Slot>>,
-  files: [RulesFile],
-  layout: Layout,
-) -> List<Edit> {
+// Returns the edits in the order of their folders.
+pub fn edits_of(draft: Draft, files: [RulesFile], layout: Layout) -> List<Edit> {
   planned = planned_slots(draft, layout)
   var changes = Changes {}
 
@@ -47,12 +42,12 @@ pub fn edits_of(
   for folder in planned.keys().sorted() {
     if not draft.may_edit(layout, folder) { continue }
 
-    had = written.get(folder) else []
+    had = draft.written_slots.get(folder) else []
     kept = kept_lines(had, planned[folder], slot => {
       nearest_above(changes.insertions, folder, slot, layout) is not none
     })
 
-    changes.add(draft, folder, files[folder], had, planned[folder], kept)
+    changes.add(draft, folder, files[folder], planned[folder], kept)
   }
 
   changes.pair_lifts(layout)
@@ -67,10 +62,10 @@ fn Changes.add(
   draft: Draft,
   folder: FolderId,
   file: RulesFile,
-  written: [Slot],
   planned: [Slot],
   kept: [(Size, Size)],
 ) {
+  written = draft.written_slots.get(folder) else []
   places = (draft.written.get(folder) else []).map(line => file.places[line.index])
   var is_kept = List.filled(written.size, false), next = 0
   for (line, at) in kept {

@@ -3,6 +3,7 @@ import ./disk { FolderId }
 import ./draft { Draft, Recipe, RuleId }
 import ./layout { Layout, position_in }
 import ./placement { Node, place }
+import ./slots { usable_slots, word_count }
 
 pub fn lift_common(edit draft: Draft, layout: Layout) {
   var line_counts = Map<FolderId, Int>()
@@ -20,7 +21,8 @@ pub fn lift_common(edit draft: Draft, layout: Layout) {
     inherited = inherited_at(draft, layout, root)
     var region = Region { root }
     region.add(draft, layout, involved, root, none, inherited)
-    placed = place(region.nodes, inherited, draft.rules)
+    unseen = if inherited.is_empty() { draft.recipe(layout.first_path_above(root)) } else { [] }
+    placed = place(region.nodes, inherited, draft.rules, word_count(draft, unseen))
     if placed.sum(lines => lines.size) >= line_count { continue }
 
     for at, folder in region.folders {
@@ -60,8 +62,7 @@ fn Region.add(
 ) {
   at = @nodes.size
   depth = if parent is some(above) { @nodes[above].depth + 1 } else { 0 }
-  written = Set.of((draft.written.get(folder) else []).map(line => line.rule))
-  @nodes.push(Node { parent, depth, written })
+  @nodes.push(Node { parent, depth, written: usable_slots(draft, layout, folder) })
   @folders.push(folder)
 
   // If nothing below has a line for the key, all the boards there need this same value.

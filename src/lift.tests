@@ -108,3 +108,38 @@ test "a line doesn't rise above an alias that would inherit it" {
   expect changes([("m/a", "A = 1\n"), ("m/b", "A = 1\n"), ("m/clone", "-> n/p"), ("n/p", "board")])
     == []
 }
+
+test "a line doesn't move for nothing once the one before it is dropped, in a folder with an alias" {
+  expect changes([
+    ("m", "S = a\n"),
+    ("m/p", "S ?= b\nS += x\n"),
+    ("m/p/q/v1", "S += y\n"),
+    ("m/p/q/v2", "S += y\n"),
+    ("n", "S = c\n"),
+    ("n/old", "-> m/p"),
+  ]) == [("m/p", "S += x\n"), ("m/p/q", "S += y\n"), ("m/p/q/v1", ""), ("m/p/q/v2", "")]
+}
+
+test "a line doesn't move up to a copy that its file overrides" {
+  expect changes([
+    ("m", "S = b\nS += x\nS = a\n"),
+    ("m/p", "S += x\n"),
+    ("m/p/v1", "S += y\n"),
+    ("m/p/v2", "S += y\n"),
+  ]) == [("m", "S = a\n"), ("m/p", "S += x\nS += y\n"), ("m/p/v1", ""), ("m/p/v2", "")]
+}
+
+test "a line that's overridden in its own file isn't taken for one that's needed after it" {
+  expect changes([
+    ("m", "S = m\nS += x\n"),
+    ("m/p", "S = m\n"),
+    ("m/q", "S += x\nS = m\nS += x\n"),
+    ("m/q/v1", "S += x\n"),
+  ]) == [("m", "S = m\n"), ("m/p", ""), ("m/q", "S += x\n")]
+}
+
+test "an overridden line is kept in its slot, if a list that moves up can use it there" {
+  (two, other) = ("S += x\nS += y\n", "S = n\nS += y\nS += x\n")
+  expect changes([("m", two), ("m/p", two), ("m/p/v1", other), ("m/p/v2", other)])
+    == [("m", "S = n\nS += y\n"), ("m/p", "S += x\n"), ("m/p/v1", ""), ("m/p/v2", "")]
+}

@@ -10,6 +10,7 @@ table Start | lines: List<Str> {
   inherits  | []
   extends   | ["S += x"]
   restarts  | ["S = m"]
+  overrides | ["S += x", "S = m"]
   differs   | ["S = n"]
 }
 

@@ -4,14 +4,15 @@
 // `:=`. The only values worth passing down are the needed recipes and their beginnings. So one pass
 // upward finds each folder's cheapest choice for each of those that it might inherit, and one pass
 // downward reads the choices off. A lift and its exceptions both fall out of that.
-import ./draft { Recipe, RuleId }
+import ./draft { Recipe, RuleId, Slot }
 import ./rules { Rule }
+import ./slots { offset_of, words_after }
 
 // A folder. The root comes first, and every other node comes after its parent.
 pub data Node {
   parent: Size? = none,
   depth: Size = 0,
-  written: Set<RuleId> = Set(),  // the lines that are in its file today
+  written: Set<Slot> = Set(),  // the lines that are in its file today
   need: Recipe? = none,
 }
 
@@ -35,8 +36,8 @@ fn Cost.plus(self, other: Cost, times: Int = 1) -> Cost {
   }
 }
 
-fn line_cost(node: Node, rule: RuleId) -> Cost {
-  if node.written.has(rule) { return Cost { lines: 1, awkwardness: node.depth } }
+fn line_cost(node: Node, slot: Slot) -> Cost {
+  if node.written.has(slot) { return Cost { lines: 1, awkwardness: node.depth } }
   Cost { lines: 1, new_lines: 1, awkwardness: -node.depth }
 }
 
@@ -46,13 +47,18 @@ type State = Size
 const unset: State = 0
 
 // Each state but `unset` is a shorter one with one more rule.
-type Trie { steps: Map<(State, RuleId), State> = Map(), origins: List<(State, RuleId)> = [] }
+type Trie {
+  steps: Map<(State, RuleId), State> = Map(),
+  origins: List<(State, RuleId)> = [],
+  word_counts: List<Size?>,  // by state
+}
 
-fn Trie.state_of(edit self, recipe: [RuleId]) -> State {
+fn Trie.state_of(edit self, recipe: [RuleId], rules: [Rule]) -> State {
   var state = unset
   for rule in recipe {
     if not @steps.has((state, rule)) {
       @origins.push((state, rule))
+      @word_counts.push(words_after(rules[rule], @word_counts[state]))
       @steps[(state, rule)] = @origins.size
     }
 
@@ -116,9 +122,10 @@ fn best_choices(node: Node, outlook: Outlook, trie: Trie, rules: [Rule]) -> Choi
   // Longer recipes go first, so each state's choice is settled before a shorter one builds on it.
   for state in reverse by_state.keys().sorted() {
     (shorter, rule) = trie.origin(state) else continue
+    slot = Slot { rule, offset: offset_of(rules[rule], trie.word_counts[shorter]) }
     rest = by_state[state]
     written = Choice {
-      cost: rest.cost.plus(line_cost(node, rule)),
+      cost: rest.cost.plus(line_cost(node, slot)),
       line_count: rest.line_count + 1,
       passes_on: rest.passes_on,
     }
@@ -136,12 +143,19 @@ fn best_choices(node: Node, outlook: Outlook, trie: Trie, rules: [Rule]) -> Choi
 }
 
 // Returns each node's lines. There has to be some way to meet every need, as there is when the
-// needs are what today's lines give.
-pub fn place(nodes: [Node], inherited: [RuleId], rules: [Rule]) -> List<List<RuleId>> {
-  var trie = Trie {}, outlooks = List.filled(nodes.size, Outlook {}), choices = List<Choices>()
+// needs are what today's lines give. `unseen_words` counts an inherited value that the recipes
+// leave out, since the offsets of the written lines include it.
+pub fn place(
+  nodes: [Node],
+  inherited: [RuleId],
+  rules: [Rule],
+  unseen_words: Size? = none,
+) -> List<List<RuleId>> {
+  var trie = Trie { word_counts: [unseen_words] }
+  var outlooks = List.filled(nodes.size, Outlook {}), choices = List<Choices>()
   for at, node in reverse nodes {
     if node.need is some(need) {
-      state = trie.state_of(need)
+      state = trie.state_of(need, rules)
       outlooks[at].add_need(trie, state)
     }
 
@@ -153,7 +167,7 @@ pub fn place(nodes: [Node], inherited: [RuleId], rules: [Rule]) -> List<List<Rul
   choices.reverse()
 
   var lines = List<List<RuleId>>(), passed_on = List<State>()
-  start = trie.state_of(inherited)
+  start = trie.state_of(inherited, rules)
   for at, node in nodes {
     state = if node.parent is some(parent) { passed_on[parent] } else { start }
     choice = choices[at].by_state.get(state) else choices[at].otherwise

@@ -19,9 +19,9 @@ pub fn plan(take tree: Tree, names: [Text] = []) -> Proposal {
   for unplanned in take drafts_of(files) {
     var draft = unplanned
     draft.held = layout.paths_through(holders.get(draft.key()) else [])
-    written = planned_slots(draft, layout)
+    draft.written_slots = planned_slots(draft, layout)
     shorten(edit draft, layout)
-    edits.append(edits_of(draft, written, files, layout))
+    edits.append(edits_of(draft, files, layout))
   }
 
   for folder, own_edits in edits.group_by(change => change.folder) {

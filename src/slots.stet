@@ -2,23 +2,33 @@
 // no list, so a line that moves has the same slot in its new file.
 import diff
 import ./disk { FolderId }
-import ./draft { Draft, RuleId }
+import ./draft { Draft, RuleId, Slot }
 import ./layout { Layout }
+import ./rules { Rule }
 
-// `offset` is the number of words that the list has before the line. It's 0 for all but a `+=`, and
-// none for one whose file starts the list again and fills the same slot later.
-pub data Slot { rule: RuleId, offset: Size? }
+// The number of words in a value, or none if the key isn't set.
+pub fn word_count(draft: Draft, recipe: [RuleId]) -> Size? {
+  if recipe.is_empty() { none } else { recipe.sum(id => draft.rules[id].words.size) }
+}
 
-// The slots of one file's lines, given the recipe that the file inherits.
-pub fn slots_of(draft: Draft, lines: [RuleId], inherited: [RuleId]) -> List<Slot> {
-  var slots = List<Slot>(), size = inherited.sum(id => draft.rules[id].words.size)
-  for at, id in lines {
-    rule = draft.rules[id]
-    offset = if rule.operator is :append { size } else { 0 }
-    slots.push(Slot { rule: id, offset })
+// The offset of a line that follows a value with this many words.
+pub fn offset_of(rule: Rule, words: Size?) -> Size {
+  if rule.operator is :append { words else 0 } else { 0 }
+}
 
-    is_ignored = rule.operator is :set_if_unset and (at > 0 or not inherited.is_empty())
-    if not is_ignored { size = offset + rule.words.size }
+pub fn words_after(rule: Rule, words: Size?) -> Size {
+  if rule.operator is :set_if_unset and words is some(count) { return count }
+  offset_of(rule, words) + rule.words.size
+}
+
+// The slots of a folder's planned lines. Where aliases give it several paths, any one will do, so
+// long as it's always the same.
+fn slots_in(draft: Draft, layout: Layout, folder: FolderId) -> List<Slot> {
+  lines = draft.planned[folder]
+  var slots = List<Slot>(), words = word_count(draft, draft.recipe(layout.first_path_above(folder)))
+  for id in lines {
+    slots.push(Slot { rule: id, offset: offset_of(draft.rules[id], words) })
+    words = words_after(draft.rules[id], words)
   }
 
   var filled = Set<Slot>()
@@ -30,12 +40,26 @@ pub fn slots_of(draft: Draft, lines: [RuleId], inherited: [RuleId]) -> List<Slot
   slots
 }
 
-// The slots of each folder's planned lines. Where aliases give a folder several paths, any one will
-// do, so long as it's always the same.
 pub fn planned_slots(draft: Draft, layout: Layout) -> Map<FolderId, List<Slot>> {
-  Map.of_pairs(draft.planned.map((folder, lines) => {
-    (folder, slots_of(draft, lines, draft.recipe(layout.first_path_above(folder))))
-  }))
+  Map.of_pairs(draft.planned.map((folder, _) => (folder, slots_in(draft, layout, folder))))
+}
+
+// The slots that a folder's lines can fill without moving. A dropped `+=` can't if it stands before
+// a line that starts the list again.
+pub fn usable_slots(draft: Draft, layout: Layout, folder: FolderId) -> Set<Slot> {
+  written = draft.written_slots.get(folder) else return Set()
+  restart = written.find_last_where(slot => draft.rules[slot.rule].operator.replaces) else 0
+  var usable = Set.of(written[restart..])
+  if restart > 0 {
+    planned = Set.of(slots_in(draft, layout, folder))
+    for slot in written[..restart] {
+      if draft.rules[slot.rule].operator is not :append or planned.has(slot) {
+        _ = usable.add(slot)
+      }
+    }
+  }
+
+  usable
 }
 
 // Returns the positions of each written line that stays, and of the planned line that it serves as,
