@@ -111,7 +111,7 @@ Proposing
 - The copies of a `+=` line in a list are different lines, told apart by how many words come before
   them. Each moves by itself, with its own comment and its own count of the lines that it replaces.
 - A line isn't removed from a file that gains the same one, unless the file's lines have to change
-  order, or it moves up while another copy takes its place.
+  order, or it moves up while another copy takes its place and a comment has to go with either.
 - A moved line is written afresh on one line. It keeps its trailing comment if every line that it
   replaces had that comment. A comment on a line of its own stays where it is.
 - A moved line or an exception keeps its value exactly, so the `#` comes straight after the value. If

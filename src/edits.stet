@@ -1,6 +1,6 @@
 // Turns a finished draft into changes to the text of files.
 import ./disk { FolderId }
-import ./draft { Draft, Slot }
+import ./draft { Draft, RuleId, Slot }
 import ./layout { Layout }
 import ./rules { Place, Rule, RulesFile }
 import ./slots { kept_lines, planned_slots }
@@ -26,33 +26,41 @@ pub fn Edit.line(self) -> Int {
   }
 }
 
+// A slot in one folder's file.
+type Site = (FolderId, Slot)
+
 // One key's edits, with the slot that each empties or fills.
 data Changes {
   edits: List<Edit> = [],
-  insertions: Map<(FolderId, Slot), Size> = Map(),  // positions in `edits`
+  insertions: Map<Site, Size> = Map(),  // positions in `edits`
   removals: List<(Size, Slot)> = [],
+  shifts: Map<Site, Slot> = Map(),  // for a line that stays but changes slots, the one that it had
 }
 
 // Returns the edits in the order of their folders.
 pub fn edits_of(draft: Draft, files: [RulesFile], layout: Layout) -> List<Edit> {
+  // Going by slots alone, a file may lose a line and gain one that's just like it.
+  var changes = Changes.new(draft, files, layout, Set())
+  rewritten = changes.needless_rewrites(layout)
+  if not rewritten.is_empty() { changes = Changes.new(draft, files, layout, rewritten) }
+  take changes.edits
+}
+
+// The lines in `may_shift` may stay in their files to fill other slots.
+fn Changes.new(draft: Draft, files: [RulesFile], layout: Layout, may_shift: Set<Site>) -> Changes {
   planned = planned_slots(draft, layout)
   var changes = Changes {}
-
-  // A folder comes after those above it, so it's known by then which of its lines move up.
   for folder in planned.keys().sorted() {
     if not draft.may_edit(layout, folder) { continue }
 
-    had = draft.written_slots.get(folder) else []
-    kept = kept_lines(had, planned[folder], slot => {
-      nearest_above(changes.insertions, folder, slot, layout) is not none
-    })
-
+    written = draft.written_slots.get(folder) else []
+    kept = kept_lines(written, planned[folder], slot => may_shift.has((folder, slot)))
     changes.add(draft, folder, files[folder], planned[folder], kept)
   }
 
   changes.pair_lifts(layout)
   changes.comment_exceptions(layout)
-  take changes.edits
+  changes
 }
 
 // Removes the written lines that aren't kept. A new line goes before the next one that's kept, or
@@ -70,6 +78,7 @@ fn Changes.add(
   var is_kept = List.filled(written.size, false), next = 0
   for (line, at) in kept {
     @insert(draft, folder, planned[next..at], places[line].first_line)
+    if written[line] != planned[at] { @shifts[(folder, planned[at])] = written[line] }
     is_kept[line] = true
     next = at + 1
   }
@@ -94,7 +103,7 @@ fn Changes.insert(edit self, draft: Draft, folder: FolderId, slots: [Slot], befo
 fn Changes.pair_lifts(edit self, layout: Layout) {
   for (at, slot) in @removals {
     lower = @edits[at].folder
-    lift = nearest_above(@insertions, lower, slot, layout) else continue
+    lift = @lift_of(lower, slot, layout) else continue
 
     // A comment goes up only if every line has it. Otherwise it may be about just one board.
     comment = @edits[at].removed_comment()
@@ -106,32 +115,55 @@ fn Changes.pair_lifts(edit self, layout: Layout) {
   }
 }
 
+// The insertion that takes over from a removed line. If a line above stays to do that, it's the one
+// that takes over from that line in turn.
+fn Changes.lift_of(self, lower: FolderId, removed: Slot, layout: Layout) -> Size? {
+  var folder = lower, slot = removed
+  loop {
+    folder = try layout.sole_parent(folder)
+    if @insertions.get((folder, slot)) is some(at) { return at }
+    slot = @shifts.get((folder, slot)) else slot
+  }
+}
+
 // An exception that takes over from a line above takes its comment too.
 fn Changes.comment_exceptions(edit self, layout: Layout) {
-  removed = Map.of(@removals, ((at, slot)) => ((@edits[at].folder, slot), at))
-  for (folder, slot), at in @insertions {
+  comments =
+    Map.of(@removals, ((at, slot)) => ((@edits[at].folder, slot), @edits[at].removed_comment()))
+  for (lower, slot), at in @insertions {
     if not @edits[at].counterparts.is_empty() { continue }
-    source = nearest_above(removed, folder, slot, layout) else continue
-    @edits[at].comment = @edits[source].removed_comment()
+
+    var folder = lower
+    while layout.sole_parent(folder) is some(parent) and not comments.has((folder, slot)) {
+      folder = parent
+    }
+
+    @edits[at].comment = comments.get((folder, slot)) else ""
   }
+}
+
+// The removed lines whose files gain the same rule. That's worth it only if the line moves up, and
+// a comment has to go with it or with the copy that takes its place.
+fn Changes.needless_rewrites(self, layout: Layout) -> Set<Site> {
+  var gained = Map<(FolderId, RuleId), List<Size>>(), needless = Set<Site>()
+  for (folder, slot), at in @insertions { gained.get_or_insert((folder, slot.rule), []).push(at) }
+
+  for (at, slot) in @removals {
+    folder = @edits[at].folder
+    copies = gained.get((folder, slot.rule)) else continue
+    moves_comment = @lift_of(folder, slot, layout) is some(lift) and copies.any(new => {
+      comment = @edits[new].comment
+      comment != @edits[at].removed_comment() and (comment != "" or @edits[lift].comment != "")
+    })
+
+    if not moves_comment { _ = needless.add((folder, slot)) }
+  }
+
+  needless
 }
 
 fn Edit.removed_comment(self) -> Text {
   if @action is :remove(place) { place.comment } else { "" }
-}
-
-// Looks for an edit of the slot in each folder above this one.
-fn nearest_above(
-  found: Map<(FolderId, Slot), Size>,
-  lower: FolderId,
-  slot: Slot,
-  layout: Layout,
-) -> Size? {
-  var folder = lower
-  loop {
-    folder = try layout.sole_parent(folder)
-    if found.get((folder, slot)) is some(at) { return at }
-  }
 }
 
 const byte_order_mark = "\u{feff}"

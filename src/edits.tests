@@ -122,3 +122,12 @@ test "a file that has to stay keeps both copies of a line that moves up past it"
     ("m/c", "shared"),
   ]) == [("m", "A = 1\n"), ("m/a", ""), ("m/b", "")]
 }
+
+test "a line isn't swapped for a copy from below if that would save no comment" {
+  own = each("S += x\n", "S += x# why\n")
+  tree =
+    tree_of([("m/p", own), ("m/p/v1", "S += x\n"), ("m/p/v2", "S += x\n"), ("m/q", "S += x\n")])
+  expect plan(tree).edits
+      .map(change => (tree.folders[change.folder].path, change.counterparts.size))
+    == [("m", 3), ("m/p/v1", 1), ("m/p/v2", 1), ("m/q", 1)]
+}

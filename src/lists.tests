@@ -171,3 +171,16 @@ test "no way to reach so few lines moves fewer of them" (
   expect proposal.after.sum(file => file.line_count()) == best.sum(cost => cost.0)
   expect proposal.edits.count(change => change.action is :insert(_)) <= best.sum(cost => cost.1)
 }
+
+test "with no comments to move, no edit is listed for a file that would say the same" (
+  common: [ListFile; 4],
+  own: [ListFile?; 12],
+) {
+  proposal = plan(list_world(common, own, (_, _) => ""))
+  for change in proposal.edits {
+    had = proposal.before[change.folder].statements
+
+    // Of two copies in one file, one may move up while a third comes in after the other.
+    if Set.of(had).size == had.size { expect proposal.after[change.folder].statements != had }
+  }
+}

@@ -63,12 +63,12 @@ pub fn usable_slots(draft: Draft, layout: Layout, folder: FolderId) -> Set<Slot>
 }
 
 // Returns the positions of each written line that stays, and of the planned line that it serves as,
-// in order. A line stays in its own slot if that's planned. Failing that, unless it moves up, it
+// in order. A line stays in its own slot if that's planned. Failing that, if it may shift, it
 // stays in any free slot for its rule.
 pub fn kept_lines(
   written: [Slot],
   planned: [Slot],
-  moves_up: fn(Slot) -> Bool,
+  may_shift: fn(Slot) -> Bool,
 ) -> List<(Size, Size)> {
   // Of two lines with the same slot, the first is the original.
   var positions = Map<Slot, Size>()
@@ -77,12 +77,12 @@ pub fn kept_lines(
   var kept = List<(Size, Size)>()
   for at, slot in planned {
     if positions.get(slot) is some(own) and own >= after(kept).0 {
-      keep_alike(edit kept, written[..own], planned[..at], moves_up)
+      keep_alike(edit kept, written[..own], planned[..at], may_shift)
       kept.push((own, at))
     }
   }
 
-  keep_alike(edit kept, written, planned, moves_up)
+  keep_alike(edit kept, written, planned, may_shift)
   kept
 }
 
@@ -96,13 +96,13 @@ fn keep_alike(
   edit kept: List<(Size, Size)>,
   written: [Slot],
   planned: [Slot],
-  moves_up: fn(Slot) -> Bool,
+  may_shift: fn(Slot) -> Bool,
 ) {
   (first_line, first_slot) = after(kept)
   if first_line == written.size or first_slot == planned.size { return }
 
   had: List<RuleId?> =
-    written[first_line..].map(slot => if moves_up(slot) { none } else { slot.rule })
+    written[first_line..].map(slot => if may_shift(slot) { slot.rule } else { none })
   wanted: List<RuleId?> = planned[first_slot..].map(slot => some(slot.rule))
   for change in diff.items(had, wanted) {
     if change is :same(line, slot) { kept.push((first_line + line, first_slot + slot)) }
