@@ -3,6 +3,9 @@
 ## Open questions
 - If a `post_rules.mk` can't be opened, may the files in the folders below it still be edited? They're
   taken to be editable, as beside a broken link, since those boards' settings are known and are kept.
+- Is a line that no board reads "replaced" by an equal one that moves up above it? With `A = 1# why` in
+  `m/a` and `m/b`, and `A = 1` and then `A = 2` in `m/c`, it's taken to be, so `# why` is lost. A `+=` line
+  counts that way only if it stood at the same place in its list.
 
 ## Rules that must always hold
 1. After the whole proposal is applied, make gives every board the values that it had, byte for
@@ -102,9 +105,9 @@ Proposing
 - For rule 9, any path that ends in `/rules.mk` counts, even in a comment, and so does a bare
   `rules.mk` in an include. Each of its endings is tried from the folder above the tree, from the top
   and from every folder down to the file that has it, so more may be held back than was meant.
-- Such a path may begin after a space or any punctuation but `.`, `-` and `_`, and may have any of those
-  in it. It's tried as it's written, and with make's escapes undone, as in `my\ pad`, `pad\#2`, `pad$$2`
-  and `pad\[2\]`.
+- Such a path may begin after a space or any punctuation but `.`, `-` and `_`. It's tried as it's
+  written, and with make's escapes undone, as in `my\ pad`, `pad\#2`, `pad$$2` and `pad\[2\]`. The top's
+  own file is known only by the tree's name, as in `keyboards/rules.mk`, so not in a renamed copy.
 - If an alias leads to a folder from a different parent, lines are dropped and lifted within that
   folder, but the planner doesn't lift them out of it or add exceptions to it for a parent's sake. So
   with such aliases, or with shared files, the proposal is safe but may not be the shortest.

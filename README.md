@@ -191,6 +191,9 @@ one is protected only if the survey noticed the include (see Limits).
   files. On random trees with real links and unreadable files, the boards and problems have to be
   those that a separate walk finds. Folders and files that the kernel really denies are tried in fixed
   cases, which are skipped on a machine that can't deny anything. Bind mounts aren't tried.
+- Noticing includes. On random trees whose folders have any names, a board includes a file from a
+  `rules.mk`, another `.mk` file or a keymap. That file mustn't change, and nor may what make gives the
+  board.
 - That make reads a file as the survey does. On those trees, GNU make has to agree with `show`, and
   has to give every board the same values, byte for byte and each of the same kind, once `patch` or
   `git apply` has applied the proposal. That includes the boards that `show` calls unknown. Random
@@ -203,8 +206,10 @@ one is protected only if the survey noticed the include (see Limits).
 - Printing. On random trees, the files and lines that `show` prints are compared with a plain model,
   and the edits, line numbers and totals that `propose` prints are compared with what `patch` prints.
 - The reason that's given for each edit, what becomes of comments, the `holds` lines, and the totals
-  for named folders.
+  for named folders. On random lists with repeats, each item is followed from its old line to its new
+  one, which has to have the right comment and count.
 - That a held key's lines stay put in every folder on the path, even where moving one would leave
   each board's lines in the same order, and that holding a key costs no savings on other keys.
 - That proposals pass their check, and find the savings. The search for where to put lines is
-  compared with brute force on small trees, and on random trees a second survey has nothing to propose.
+  compared with brute force on small trees, both for the fewest lines and for the fewest that move. On
+  random trees a second survey has nothing to propose.
